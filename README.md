@@ -1,0 +1,3 @@
+# nanospace
+
+A signed 256-bit integer, and ship positions in nanometres whose distances compare exactly.

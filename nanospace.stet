@@ -1,0 +1,3 @@
+// Ship positions in nanometres, whose distances compare exactly.
+
+pub module
