@@ -1,0 +1,64 @@
+// Slow arithmetic, one bit at a time, for the tests to compare against. It calls nothing of the
+// package's.
+
+// This is wide enough for the product of any two 256-bit numbers, so nothing here overflows.
+const width = 512
+
+// A number in two's complement, with the lowest bit first.
+pub data Bits { bits: [Bool; width] }
+
+pub const zero = Bits { bits: [false; width] }
+
+// Reads limbs in two's complement, with the lowest first.
+pub fn from_limbs(limbs: [u64]) -> Bits {
+  var number = zero
+  for i in 0..width {
+    source = min(i, 64 * limbs.size - 1)  // The sign bit is repeated.
+    number.bits[i] = (limbs[source / 64] >> (source % 64)) & 1 == 1
+  }
+
+  number
+}
+
+// Returns the number as four limbs, or none if it's outside the signed 256-bit range.
+pub fn Bits.to_limbs(self) -> [u64; 4]? {
+  if @bits[256..].any(bit => bit != @bits[255]) { return none }
+  var limbs = [u64(0); 4]
+  for i in 0..256 {
+    if @bits[i] { limbs[i / 64] |= u64(1) << (i % 64) }
+  }
+
+  limbs
+}
+
+pub fn Bits.is_negative(self) -> Bool { @bits[width - 1] }
+
+pub fn Bits.plus(self, other: Bits) -> Bits {
+  var sum = zero, carry = false
+  for i in 0..width {
+    ones = Int(@bits[i]) + Int(other.bits[i]) + Int(carry)
+    sum.bits[i] = ones % 2 == 1
+    carry = ones >= 2
+  }
+
+  sum
+}
+
+// Flips every bit above the lowest one that's set.
+pub fn Bits.negated(self) -> Bits {
+  var negation = zero, is_flipping = false
+  for i in 0..width {
+    negation.bits[i] = @bits[i] != is_flipping
+    if @bits[i] { is_flipping = true }
+  }
+
+  negation
+}
+
+pub fn Bits.minus(self, other: Bits) -> Bits { @plus(other.negated()) }
+
+pub fn Bits.abs(self) -> Bits {
+  if @is_negative() { @negated() } else { self }
+}
+
+pub fn Bits.is_below(self, other: Bits) -> Bool { @minus(other).is_negative() }

@@ -1,0 +1,113 @@
+// A signed 256-bit integer, from -2^255 to 2^255 - 1.
+//
+// Nothing here wraps around. A call either returns the exact answer, or fails and says why.
+
+pub module
+
+import ./limbs { Limbs }
+
+// The number is in two's complement. Its limbs are listed from the highest, and only that one is
+// signed, so that ordering by fields, which is what `<` does, is ordering by value.
+pub type I256 { limb3: Int, limb2: u64, limb1: u64, limb0: u64 }
+
+I256 is Ordered
+
+// The exact answer is outside the range that can be held.
+pub data Overflow {}
+
+Overflow is Shown {
+  fn text(self) -> Text { "the number is out of range" }
+}
+
+pub const zero: I256 = I256.new(0)
+pub const one: I256 = I256.new(1)
+pub const min_value: I256 = I256.from_limbs([0, 0, 0, 1 << 63])
+pub const max_value: I256 = I256.from_limbs([~0, ~0, ~0, (1 << 63) - 1])
+
+// The number that this stands for, as an unbounded integer. It's for use in claims.
+pub spec fn I256.value(self) -> Int { (@limb3 << 192) + (@limb2 << 128) + (@limb1 << 64) + @limb0 }
+
+// Whether an I256 can hold the number.
+pub spec fn fits(n: Int) -> Bool { -(1 << 255) <= n < 1 << 255 }
+
+// Converts any of Stet's integers, as in `I256(-5)`.
+pub inline fn I256.new(n: i128) -> I256 {
+  claim result.value() == n
+
+  extension = Int(n >> 127)
+  I256 {
+    limb3: extension,
+    limb2: u64.wrap(extension),
+    limb1: u64.wrap(n >> 64),
+    limb0: u64.wrap(n),
+  }
+}
+
+pub fn I256.to_i128(self) -> i128 fails Overflow {
+  claim if -(1 << 127) <= @value() < 1 << 127 { succeeds and result == @value() } else { fails }
+
+  low = (i128(Int.wrap(@limb1)) << 64) + @limb0
+  if I256(low) != self { fail Overflow {} }
+  low
+}
+
+// Takes the four limbs of a number in two's complement, with the lowest first.
+pub inline fn I256.from_limbs(limbs: [u64; 4]) -> I256 {
+  claim result.limbs() == limbs
+
+  I256 { limb3: Int.wrap(limbs[3]), limb2: limbs[2], limb1: limbs[1], limb0: limbs[0] }
+}
+
+// Returns the four limbs of the number in two's complement, with the lowest first.
+pub inline fn I256.limbs(self) -> [u64; 4] { [@limb0, @limb1, @limb2, u64.wrap(@limb3)] }
+
+pub inline fn I256.is_negative(self) -> Bool {
+  claim result == (@value() < 0)
+
+  @limb3 < 0
+}
+
+pub inline fn I256.add(self, other: I256) -> I256 fails Overflow {
+  claim fails == not fits(@value() + other.value())
+  claim if succeeds { result.value() == @value() + other.value() }
+  claim never allocates
+
+  sum = I256.from_limbs(limbs.add(@limbs(), other.limbs()).0)
+
+  // It overflowed if the sum's sign differs from both of theirs.
+  if (sum.limb3 ^ @limb3) & (sum.limb3 ^ other.limb3) < 0 { fail Overflow {} }
+  sum
+}
+
+pub inline fn I256.sub(self, other: I256) -> I256 fails Overflow {
+  claim fails == not fits(@value() - other.value())
+  claim if succeeds { result.value() == @value() - other.value() }
+  claim never allocates
+
+  difference = I256.from_limbs(limbs.sub(@limbs(), other.limbs()).0)
+
+  // It overflowed if this number's sign differs from both the other's and the difference's.
+  if (@limb3 ^ other.limb3) & (@limb3 ^ difference.limb3) < 0 { fail Overflow {} }
+  difference
+}
+
+// Fails only for `min_value`.
+pub fn I256.neg(self) -> I256 fails Overflow {
+  claim if fits(-@value()) { succeeds and result.value() == -@value() } else { fails }
+  claim never allocates
+
+  zero.sub(self)
+}
+
+// Fails only for `min_value`.
+pub fn I256.abs(self) -> I256 fails Overflow {
+  claim if fits(@value().abs()) { succeeds and result.value() == @value().abs() } else { fails }
+  claim never allocates
+
+  if @is_negative() { @neg() } else { self }
+}
+
+pub proof fn order_is_by_value(a: I256, b: I256) {
+  claim (a < b) == (a.value() < b.value())
+  claim (a == b) == (a.value() == b.value())
+}

@@ -1,0 +1,64 @@
+import random
+import ./bit_model { Bits }
+import ./samples { all_ones, any_number, edge_numbers }
+
+fn I256.bits(self) -> Bits { bit_model.from_limbs(@limbs()) }
+
+// Expects the model's answer if that fits, and otherwise an overflow.
+fn expect_exact(exact: Bits, operation: fn() -> I256 fails Overflow) {
+  if exact.to_limbs() is some(expected) {
+    expect operation().limbs() == expected
+  } else {
+    expect operation() fails Overflow {}
+  }
+}
+
+fn expect_sums_agree(a: I256, b: I256) {
+  expect_exact(a.bits().plus(b.bits()), () => a.add(b))
+  expect_exact(a.bits().minus(b.bits()), () => a.sub(b))
+  expect_exact(a.bits().negated(), () => a.neg())
+  expect_exact(a.bits().abs(), () => a.abs())
+  expect (a < b) == a.bits().is_below(b.bits())
+}
+
+test "sums and order agree with bit-by-bit arithmetic" (seed: u64) {
+  var rng = random.new(seed)
+  for _ in 0..10 {
+    expect_sums_agree(any_number(edit rng), any_number(edit rng))
+  }
+}
+
+test "sums and order agree with bit-by-bit arithmetic at every limb's boundary" {
+  for a in edge_numbers() {
+    for b in edge_numbers() { expect_sums_agree(a, b) }
+  }
+}
+
+test "a carry or a borrow ripples through every limb" {
+  below = I256.from_limbs([all_ones, all_ones, all_ones, 0])
+  above = I256.from_limbs([0, 0, 0, 1])
+  expect below.add(one) == above
+  expect above.sub(one) == below
+  expect I256(-1).add(one) == zero
+  expect zero.sub(one).limbs() == [all_ones; 4]
+}
+
+test "a step past either end of the range is reported" {
+  expect max_value.add(one) fails Overflow {}
+  expect min_value.sub(one) fails Overflow {}
+  expect min_value.neg() fails Overflow {}
+  expect min_value.abs() fails Overflow {}
+  expect min_value.add(max_value) == I256(-1)
+  expect I256(-1).sub(min_value) == max_value
+}
+
+test "an i128 converts there and back" (n: i128) {
+  expect I256(n).to_i128() == n
+  expect I256(n).is_negative() == (n < 0)
+}
+
+test "a number that's too wide for an i128 is reported" {
+  expect I256(i128.max_value()).add(one).to_i128() fails Overflow {}
+  expect I256(i128.min_value()).sub(one).to_i128() fails Overflow {}
+  expect I256.from_limbs([5, 0, 0, 1]).to_i128() fails Overflow {}
+}
