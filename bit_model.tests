@@ -62,3 +62,20 @@ pub fn Bits.abs(self) -> Bits {
 }
 
 pub fn Bits.is_below(self, other: Bits) -> Bool { @minus(other).is_negative() }
+
+fn Bits.doubled(self) -> Bits {
+  var double = zero
+  for i in 1..width { double.bits[i] = @bits[i - 1] }
+  double
+}
+
+// Shifts and adds.
+pub fn Bits.times(self, other: Bits) -> Bits {
+  var product = zero
+  for bit in reverse other.abs().bits[..256] {
+    product = product.doubled()
+    if bit { product = product.plus(self) }
+  }
+
+  if other.is_negative() { product.negated() } else { product }
+}

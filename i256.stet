@@ -12,6 +12,10 @@ pub type I256 { limb3: Int, limb2: u64, limb1: u64, limb0: u64 }
 
 I256 is Ordered
 
+// A signed 512-bit product, which is high * 2^256 + low. `low` is unsigned, with its lowest limb
+// first.
+pub data WideProduct { high: I256, low: [u64; 4] }
+
 // The exact answer is outside the range that can be held.
 pub data Overflow {}
 
@@ -105,6 +109,37 @@ pub fn I256.abs(self) -> I256 fails Overflow {
   claim never allocates
 
   if @is_negative() { @neg() } else { self }
+}
+
+// Multiplies two i128s. Their product always fits.
+pub inline fn product(a: i128, b: i128) -> I256 {
+  tested claim result.value() == a * b
+  claim never allocates
+
+  (low, high) = limbs.signed_mul(limbs_of_i128(a), limbs_of_i128(b))
+  I256.from_limbs([low[0], low[1], high[0], high[1]])
+}
+
+inline fn limbs_of_i128(n: i128) -> [u64; 2] { [u64.wrap(n), u64.wrap(n >> 64)] }
+
+// Returns all 512 bits of the product, so it can't overflow.
+pub inline fn I256.mul_wide(self, other: I256) -> WideProduct {
+  tested claim (result.high.value() << 256) + limbs.value(result.low) == @value() * other.value()
+  claim never allocates
+
+  (low, high) = limbs.signed_mul(@limbs(), other.limbs())
+  WideProduct { high: I256.from_limbs(high), low }
+}
+
+pub fn I256.mul(self, other: I256) -> I256 fails Overflow {
+  tested claim fails == not fits(@value() * other.value())
+  tested claim if succeeds { result.value() == @value() * other.value() }
+  claim never allocates
+
+  // The product fits if its high half only repeats the sign of its low half.
+  wide = @mul_wide(other)
+  if wide.high.limbs() != [limbs.sign_mask(wide.low[3]); 4] { fail Overflow {} }
+  I256.from_limbs(wide.low)
 }
 
 pub proof fn order_is_by_value(a: I256, b: I256) {

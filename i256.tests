@@ -62,3 +62,43 @@ test "a number that's too wide for an i128 is reported" {
   expect I256(i128.min_value()).sub(one).to_i128() fails Overflow {}
   expect I256.from_limbs([5, 0, 0, 1]).to_i128() fails Overflow {}
 }
+
+fn expect_products_agree(a: I256, b: I256) {
+  exact = a.bits().times(b.bits())
+  expect_exact(exact, () => a.mul(b))
+  wide = a.mul_wide(b)
+  expect bit_model.from_limbs(wide.low[..] + wide.high.limbs()[..]) == exact
+}
+
+test "products agree with bit-by-bit arithmetic" (seed: u64) {
+  var rng = random.new(seed)
+  for _ in 0..4 {
+    expect_products_agree(any_number(edit rng), any_number(edit rng))
+  }
+}
+
+test "products agree with bit-by-bit arithmetic at every limb's boundary" {
+  a = each(edge_numbers())
+  for b in edge_numbers() { expect_products_agree(a, b) }
+}
+
+test "a product of two i128s agrees with bit-by-bit arithmetic" (a: i128, b: i128) {
+  expect product(a, b).bits() == I256(a).bits().times(I256(b).bits())
+}
+
+test "the extreme products of two i128s are exact" {
+  extremes = [i128.min_value(), -(1 << 64), -1, 0, (1 << 64) - 1, i128.max_value()]
+  (a, b) = (each(extremes), each(extremes))
+  expect product(a, b).bits() == I256(a).bits().times(I256(b).bits())
+}
+
+test "a product of -2^255 fits, and one of 2^255 is reported" {
+  two_to_the_128 = I256.from_limbs([0, 0, 1, 0])
+  expect two_to_the_128.mul(I256(i128.min_value())) == min_value
+  expect two_to_the_128.neg().mul(I256(i128.min_value())) fails Overflow {}
+  expect min_value.mul(I256(-1)) fails Overflow {}
+}
+
+test "an overflow is reported even if the product's low half is zero" {
+  expect min_value.mul(min_value) fails Overflow {}
+}
