@@ -79,3 +79,20 @@ pub fn Bits.times(self, other: Bits) -> Bits {
 
   if other.is_negative() { product.negated() } else { product }
 }
+
+// Shifts and subtracts. The quotient is rounded toward zero, and the divisor mustn't be zero.
+pub fn Bits.quotient_and_remainder(self, divisor: Bits) -> (Bits, Bits) {
+  dividend = @abs()
+  step_down = divisor.abs().negated()
+  var quotient = zero, remainder = zero
+  for i in reverse 0..256 {
+    remainder = remainder.doubled()
+    remainder.bits[0] = dividend.bits[i]
+    reduced = remainder.plus(step_down)
+    if not reduced.is_negative() { (remainder, quotient.bits[i]) = (reduced, true) }
+  }
+
+  if @is_negative() != divisor.is_negative() { quotient = quotient.negated() }
+  if @is_negative() { remainder = remainder.negated() }
+  (quotient, remainder)
+}

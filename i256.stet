@@ -4,6 +4,7 @@
 
 pub module
 
+import ./division
 import ./limbs { Limbs }
 
 // The number is in two's complement. Its limbs are listed from the highest, and only that one is
@@ -16,11 +17,19 @@ I256 is Ordered
 // first.
 pub data WideProduct { high: I256, low: [u64; 4] }
 
+pub data Division { quotient: I256, remainder: I256 }
+
 // The exact answer is outside the range that can be held.
 pub data Overflow {}
 
 Overflow is Shown {
   fn text(self) -> Text { "the number is out of range" }
+}
+
+pub data DivisionByZero {}
+
+DivisionByZero is Shown {
+  fn text(self) -> Text { "division by zero" }
 }
 
 pub const zero: I256 = I256.new(0)
@@ -141,6 +150,52 @@ pub fn I256.mul(self, other: I256) -> I256 fails Overflow {
   if wide.high.limbs() != [limbs.sign_mask(wide.low[3]); 4] { fail Overflow {} }
   I256.from_limbs(wide.low)
 }
+
+// The quotient is rounded toward zero, so the remainder has the dividend's sign, as with an Int's
+// `/` and `%`. Only `min_value` divided by -1 overflows.
+pub fn I256.div_rem(self, divisor: I256) -> Division fails Overflow | DivisionByZero {
+  claim (fails DivisionByZero) == (divisor.value() == 0)
+  claim (fails Overflow) == (divisor.value() != 0 and not fits(@value() / divisor.value()))
+  tested claim if succeeds {
+    result.quotient.value() * divisor.value() + result.remainder.value() == @value()
+  }
+
+  tested claim if succeeds { result.remainder.value().abs() < divisor.value().abs() }
+  tested claim if succeeds { result.remainder.value() * @value() >= 0 }
+  claim never allocates
+
+  if divisor == zero { fail DivisionByZero {} }
+  if self == min_value and divisor == I256(-1) { fail Overflow {} }
+  (quotient, remainder) = division.divide(@magnitude(), divisor.magnitude())
+  Division {
+    quotient: I256.from_limbs(limbs.negate_if(quotient, @sign_mask() ^ divisor.sign_mask())),
+    remainder: I256.from_limbs(limbs.negate_if(remainder, @sign_mask())),
+  }
+}
+
+// Returns the quotient, rounded toward zero.
+pub fn I256.div(self, divisor: I256) -> I256 fails Overflow | DivisionByZero {
+  tested claim if succeeds { result.value() == @value() / divisor.value() }
+  claim never allocates
+
+  @div_rem(divisor).quotient
+}
+
+// Returns the remainder, which has the dividend's sign. It fits even if the quotient wouldn't.
+pub fn I256.rem(self, divisor: I256) -> I256 fails DivisionByZero {
+  claim fails == (divisor.value() == 0)
+  tested claim if succeeds { result.value() == @value() % divisor.value() }
+  claim never allocates
+
+  if divisor == zero { fail DivisionByZero {} }
+  remainder = division.divide(@magnitude(), divisor.magnitude()).1
+  I256.from_limbs(limbs.negate_if(remainder, @sign_mask()))
+}
+
+inline fn I256.sign_mask(self) -> u64 { limbs.sign_mask(u64.wrap(@limb3)) }
+
+// The magnitude is unsigned, so even that of `min_value` fits.
+inline fn I256.magnitude(self) -> Limbs { limbs.negate_if(@limbs(), @sign_mask()) }
 
 pub proof fn order_is_by_value(a: I256, b: I256) {
   claim (a < b) == (a.value() < b.value())

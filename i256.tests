@@ -102,3 +102,58 @@ test "a product of -2^255 fits, and one of 2^255 is reported" {
 test "an overflow is reported even if the product's low half is zero" {
   expect min_value.mul(min_value) fails Overflow {}
 }
+
+fn expect_divisions_agree(a: I256, b: I256) {
+  if b.bits() == bit_model.zero {
+    expect a.div_rem(b) fails DivisionByZero {}
+    expect a.div(b) fails DivisionByZero {}
+    expect a.rem(b) fails DivisionByZero {}
+    return
+  }
+
+  (quotient, remainder) = a.bits().quotient_and_remainder(b.bits())
+  expect a.rem(b).bits() == remainder
+  if quotient.to_limbs() is none {
+    expect a.div_rem(b) fails Overflow {}
+    expect a.div(b) fails Overflow {}
+  } else {
+    answer = a.div_rem(b)
+    expect answer.quotient.bits() == quotient and answer.remainder.bits() == remainder
+    expect a.div(b).bits() == quotient
+  }
+}
+
+test "divisions agree with bit-by-bit arithmetic" (seed: u64) {
+  var rng = random.new(seed)
+  for _ in 0..4 {
+    expect_divisions_agree(any_number(edit rng), any_number(edit rng))
+  }
+}
+
+test "divisions agree with bit-by-bit arithmetic at every limb's boundary" {
+  a = each(edge_numbers())
+  for b in edge_numbers() { expect_divisions_agree(a, b) }
+}
+
+test "quotient times divisor plus remainder gives back the dividend" (seed: u64) {
+  var rng = random.new(seed)
+  for _ in 0..200 {
+    (a, b) = (any_number(edit rng), any_number(edit rng))
+    if b == zero or (a == min_value and b == I256(-1)) { continue }
+    Division { quotient, remainder } = a.div_rem(b)
+    expect quotient.mul(b).add(remainder) == a
+    expect remainder.bits().abs().is_below(b.bits().abs())
+  }
+}
+
+test "a division rounds toward zero" {
+  expect I256(-7).div_rem(I256(2)) == Division { quotient: I256(-3), remainder: I256(-1) }
+  expect I256(7).div_rem(I256(-2)) == Division { quotient: I256(-3), remainder: I256(1) }
+  expect I256(-7).div_rem(I256(-2)) == Division { quotient: I256(3), remainder: I256(-1) }
+}
+
+test "the lowest number divided by -1 overflows, but its remainder is 0" {
+  expect min_value.div(I256(-1)) fails Overflow {}
+  expect min_value.rem(I256(-1)) == zero
+  expect min_value.div(one) == min_value
+}

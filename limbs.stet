@@ -47,6 +47,13 @@ inline fn mul_add(a: u64, b: u64, c: u64, d: u64) -> (u64, u64) {
   (total.low, total.high)
 }
 
+// Returns the product's low limbs, and the one above them.
+pub inline fn mul_by_limb<n>(x: [u64; n], factor: u64) -> ([u64; n], u64) {
+  var product = [u64(0); n], carry = u64(0)
+  for i in 0..n { (product[i], carry) = mul_add(x[i], factor, carry, 0) }
+  (product, carry)
+}
+
 // Returns the low and high halves of the full product.
 inline fn mul<n>(a: [u64; n], b: [u64; n]) -> ([u64; n], [u64; n]) {
   require n > 0
@@ -82,4 +89,29 @@ inline fn masked<n>(x: [u64; n], mask: u64) -> [u64; n] {
   var kept = x
   for i in 0..n { kept[i] &= mask }
   kept
+}
+
+// Negates a number in two's complement if the mask is all ones, and leaves it alone if it's 0.
+pub inline fn negate_if(x: Limbs, mask: u64) -> Limbs {
+  sub([x[0] ^ mask, x[1] ^ mask, x[2] ^ mask, x[3] ^ mask], [mask; 4]).0
+}
+
+// Bits that leave the top limb are lost.
+pub inline fn shift_left<n>(x: [u64; n], count: Int) -> [u64; n] {
+  require 0 <= count < 64
+
+  // The bits that cross between limbs move in two steps, since one shift can't be by 64.
+  var shifted = x
+  for i in 0..n { shifted[i] = x[i] <<% count }
+  for i in 1..n { shifted[i] |= (x[i - 1] >> 1) >> (63 - count) }
+  shifted
+}
+
+pub inline fn shift_right<n>(x: [u64; n], count: Int) -> [u64; n] {
+  require 0 <= count < 64
+
+  var shifted = x
+  for i in 0..n { shifted[i] = x[i] >> count }
+  for i in 1..n { shifted[i - 1] |= (x[i] <<% 1) <<% (63 - count) }
+  shifted
 }
