@@ -96,3 +96,20 @@ pub fn Bits.quotient_and_remainder(self, divisor: Bits) -> (Bits, Bits) {
   if @is_negative() { remainder = remainder.negated() }
   (quotient, remainder)
 }
+
+// Doubles a row of decimal digits for each bit, and adds the bit.
+pub fn Bits.decimal(self) -> Text {
+  var digits: List<Int> = [0]  // The lowest is first.
+  for bit in reverse @abs().bits {
+    var carry = Int(bit)
+    for edit digit in digits {
+      (digit, carry) = ((2 * digit + carry) % 10, (2 * digit + carry) / 10)
+    }
+
+    if carry > 0 { digits.push(carry) }
+  }
+
+  var text = if @is_negative() { "-" } else { "" }
+  for digit in reverse digits { text.add_int(digit) }
+  text
+}

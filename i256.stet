@@ -4,6 +4,7 @@
 
 pub module
 
+import ./decimal_digits
 import ./division
 import ./limbs { Limbs }
 
@@ -30,6 +31,13 @@ pub data DivisionByZero {}
 
 DivisionByZero is Shown {
   fn text(self) -> Text { "division by zero" }
+}
+
+// The text isn't an optional sign followed by one or more digits.
+pub data NotANumber {}
+
+NotANumber is Shown {
+  fn text(self) -> Text { "the text isn't a whole number" }
 }
 
 pub const zero: I256 = I256.new(0)
@@ -190,6 +198,38 @@ pub fn I256.rem(self, divisor: I256) -> I256 fails DivisionByZero {
   if divisor == zero { fail DivisionByZero {} }
   remainder = division.divide(@magnitude(), divisor.magnitude()).1
   I256.from_limbs(limbs.negate_if(remainder, @sign_mask()))
+}
+
+// Reads an optional + or -, and then one or more ASCII digits. Like `to_int`, it allows leading
+// zeros, and no spaces or separators.
+pub fn I256.parse(text: Str) -> I256 fails NotANumber | Overflow {
+  claim never allocates
+
+  is_negative = text.starts_with("-")
+  digits = if is_negative or text.starts_with("+") { text.bytes[1..] } else { text.bytes }
+  if digits.is_empty() or not digits.all(byte => byte.is_digit()) { fail NotANumber {} }
+  magnitude = decimal_digits.read(digits) else fail Overflow {}
+  number = I256.from_limbs(limbs.negate_if(magnitude, if is_negative { ~0 } else { 0 }))
+
+  // A magnitude that's too large comes out with the wrong sign.
+  if number != zero and number.is_negative() != is_negative { fail Overflow {} }
+  number
+}
+
+// Formats such as JSON write the number as a decimal string, which no reader will round.
+pub I256 is Shown, FromText {
+  fn read(text: Str) -> I256? {
+    I256.parse(text) catch _ { none }
+  }
+
+  // Returns the number in decimal, as `"{n}"` does.
+  fn text(self) -> Text {
+    tested claim result == signed_decimal(@value())
+
+    var text = if @is_negative() { "-" } else { "" }
+    decimal_digits.write(edit text, @magnitude())
+    text
+  }
 }
 
 inline fn I256.sign_mask(self) -> u64 { limbs.sign_mask(u64.wrap(@limb3)) }

@@ -1,3 +1,4 @@
+import json
 import random
 import ./bit_model { Bits }
 import ./samples { all_ones, any_number, edge_numbers }
@@ -156,4 +157,64 @@ test "the lowest number divided by -1 overflows, but its remainder is 0" {
   expect min_value.div(I256(-1)) fails Overflow {}
   expect min_value.rem(I256(-1)) == zero
   expect min_value.div(one) == min_value
+}
+
+fn expect_decimal_agrees(n: I256) {
+  expected = n.bits().decimal()
+  expect "{n}" == expected
+  expect I256.parse(expected) == n
+}
+
+test "decimal agrees with bit-by-bit arithmetic, and reads back" (seed: u64) {
+  var rng = random.new(seed)
+  for _ in 0..10 { expect_decimal_agrees(any_number(edit rng)) }
+}
+
+test "decimal agrees with bit-by-bit arithmetic at every limb's boundary" {
+  for n in edge_numbers() { expect_decimal_agrees(n) }
+}
+
+test "every power of ten keeps its zeros" {
+  var power = one
+  for zeros in 1..=76 {
+    power = power.mul(I256(10))
+    expect "{power}" == "1" + "0".repeat(zeros)
+    expect "{power.sub(one)}" == "9".repeat(zeros)
+    expect I256.parse("1" + "0".repeat(zeros)) == power
+  }
+}
+
+test "the ends of the range are read, and anything beyond them is reported" {
+  // 2^255 and 2^256, without their last digits.
+  half = "5789604461865809771178549250434395392663499233282028201972879200395656481996"
+  whole = "11579208923731619542357098500868790785326998466564056403945758400791312963993"
+  expect I256.parse("{half}7") == max_value
+  expect I256.parse("-{half}8") == min_value
+  expect I256.parse("{half}8") fails Overflow {}
+  expect I256.parse("-{half}9") fails Overflow {}
+  sign = each("", "-")
+  expect I256.parse("{sign}{whole}5") fails Overflow {}
+  expect I256.parse("{sign}{whole}6") fails Overflow {}
+  expect I256.parse("{sign}1{"0".repeat(1000)}") fails Overflow {}
+}
+
+test "a plus sign, leading zeros and a negative zero are accepted" {
+  expect I256.parse("+42") == I256(42)
+  expect I256.parse("-{"0".repeat(1000)}42") == I256(-42)
+  expect I256.parse("-0") == zero
+}
+
+test "anything but a sign and digits is refused" {
+  text = each("", "-", "+", "--1", "+-1", " 1", "1 ", "1_000", "1.0", "1e9", "0x1", "1/", "1:", "١")
+  expect I256.parse(text) fails NotANumber {}
+}
+
+test "text that's malformed isn't called an overflow, however long it is" {
+  expect I256.parse("9".repeat(100) + "x") fails NotANumber {}
+}
+
+test "JSON holds a number as a decimal string" {
+  expect json.encode(I256(-42)) == `"-42"`
+  expect json.decode<I256>(json.encode(min_value)) == min_value
+  expect json.try_decode<I256>(`"4.2"`) is none
 }
