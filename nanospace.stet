@@ -1,3 +1,93 @@
 // Ship positions in nanometres, whose distances compare exactly.
+//
+// Distances are compared as their squares, which are whole numbers, so nothing is ever rounded. The
+// squares are the 256-bit integers of the i256 module.
 
 pub module
+
+import ./i256 { I256, Overflow }
+
+// Lengths, in nanometres.
+pub const metre: i128 = 1_000_000_000
+pub const kilometre: i128 = 1000 * metre
+pub const light_year: i128 = 9_460_730_472_580_800 * metre
+
+// This is about 4.5 trillion light years. The squared distance between opposite corners is then
+// 3 * 2^252, and at the next power of two it wouldn't fit in an I256.
+pub const max_coordinate: i128 = 1 << 125
+
+pub type Coordinate = i128 where -max_coordinate <= it <= max_coordinate
+
+// A point in space, in nanometres from the origin along each axis.
+pub type Position {
+  pub readonly x: Coordinate,
+  pub readonly y: Coordinate,
+  pub readonly z: Coordinate,
+}
+
+pub const origin: Position = Position { x: 0, y: 0, z: 0 }
+
+// Which of two ships is nearer.
+pub type Nearer = first | second | tie
+
+// Whether a point is within the universe.
+pub spec fn is_in_range(x: Int, y: Int, z: Int) -> Bool {
+  x.abs() <= max_coordinate and y.abs() <= max_coordinate and z.abs() <= max_coordinate
+}
+
+// The squared distance between two points, as an unbounded integer. It's for use in claims.
+pub spec fn exact_squared_distance(a: Position, b: Position) -> Int {
+  (a.x - b.x) * (a.x - b.x) + (a.y - b.y) * (a.y - b.y) + (a.z - b.z) * (a.z - b.z)
+}
+
+// Fails if a coordinate is beyond `max_coordinate`.
+pub fn Position.new(x: i128, y: i128, z: i128) -> Position fails Overflow {
+  claim succeeds == is_in_range(x, y, z)
+  claim if succeeds { result.x == x and result.y == y and result.z == z }
+  claim never allocates
+
+  Position { x: coordinate(x), y: coordinate(y), z: coordinate(z) }
+}
+
+// Returns the position that's this many nanometres further along each axis. Fails if that's beyond
+// `max_coordinate`.
+pub fn Position.moved_by(self, dx: i128, dy: i128, dz: i128) -> Position fails Overflow {
+  claim succeeds == is_in_range(@x + dx, @y + dy, @z + dz)
+  claim if succeeds {
+    result.x == @x + dx and result.y == @y + dy and result.z == @z + dz
+  }
+
+  claim never allocates
+
+  Position { x: moved(@x, dx), y: moved(@y, dy), z: moved(@z, dz) }
+}
+
+fn coordinate(n: i128) -> Coordinate { Coordinate.of(n) else fail Overflow {} }
+
+fn moved(from: Coordinate, step: i128) -> Coordinate {
+  coordinate(from.checked_add(step) else fail Overflow {})
+}
+
+// Returns the square of the distance, in square nanometres.
+pub inline fn Position.squared_distance(self, other: Position) -> I256 {
+  tested claim result.value() == exact_squared_distance(self, other)
+  claim never allocates
+
+  square(@x - other.x).add(square(@y - other.y)).add(square(@z - other.z)) catch _ {
+    panic("max_coordinate keeps every squared distance in range")
+  }
+}
+
+inline fn square(n: i128) -> I256 { i256.product(n, n) }
+
+// Says which of two ships is nearer to this position.
+pub fn Position.nearer(self, first: Position, second: Position) -> Nearer {
+  spec lead = exact_squared_distance(self, second) - exact_squared_distance(self, first)
+
+  tested claim (result is :first) == (lead > 0) and (result is :second) == (lead < 0)
+  claim never allocates
+
+  to_first = @squared_distance(first)
+  to_second = @squared_distance(second)
+  if to_first == to_second { :tie } else if to_first < to_second { :first } else { :second }
+}
