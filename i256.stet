@@ -66,6 +66,8 @@ pub inline fn I256.new(n: i128) -> I256 {
 
 pub fn I256.to_i128(self) -> i128 fails Overflow {
   claim if -(1 << 127) <= @value() < 1 << 127 { succeeds and result == @value() } else { fails }
+  claim never panics
+  claim never allocates
 
   low = (i128(Int.wrap(@limb1)) << 64) + @limb0
   if I256(low) != self { fail Overflow {} }
@@ -91,6 +93,7 @@ pub inline fn I256.is_negative(self) -> Bool {
 pub inline fn I256.add(self, other: I256) -> I256 fails Overflow {
   claim fails == not fits(@value() + other.value())
   claim if succeeds { result.value() == @value() + other.value() }
+  claim never panics
   claim never allocates
 
   sum = I256.from_limbs(limbs.add(@limbs(), other.limbs()).0)
@@ -103,6 +106,7 @@ pub inline fn I256.add(self, other: I256) -> I256 fails Overflow {
 pub inline fn I256.sub(self, other: I256) -> I256 fails Overflow {
   claim fails == not fits(@value() - other.value())
   claim if succeeds { result.value() == @value() - other.value() }
+  claim never panics
   claim never allocates
 
   difference = I256.from_limbs(limbs.sub(@limbs(), other.limbs()).0)
@@ -115,6 +119,7 @@ pub inline fn I256.sub(self, other: I256) -> I256 fails Overflow {
 // Fails only for `min_value`.
 pub fn I256.neg(self) -> I256 fails Overflow {
   claim if fits(-@value()) { succeeds and result.value() == -@value() } else { fails }
+  claim never panics
   claim never allocates
 
   zero.sub(self)
@@ -123,6 +128,7 @@ pub fn I256.neg(self) -> I256 fails Overflow {
 // Fails only for `min_value`.
 pub fn I256.abs(self) -> I256 fails Overflow {
   claim if fits(@value().abs()) { succeeds and result.value() == @value().abs() } else { fails }
+  claim never panics
   claim never allocates
 
   if @is_negative() { @neg() } else { self }
@@ -131,6 +137,7 @@ pub fn I256.abs(self) -> I256 fails Overflow {
 // Multiplies two i128s. Their product always fits.
 pub inline fn product(a: i128, b: i128) -> I256 {
   tested claim result.value() == a * b
+  claim never panics
   claim never allocates
 
   (low, high) = limbs.signed_mul(limbs_of_i128(a), limbs_of_i128(b))
@@ -142,6 +149,7 @@ inline fn limbs_of_i128(n: i128) -> [u64; 2] { [u64.wrap(n), u64.wrap(n >> 64)] 
 // Returns all 512 bits of the product, so it can't overflow.
 pub inline fn I256.mul_wide(self, other: I256) -> WideProduct {
   tested claim (result.high.value() << 256) + limbs.value(result.low) == @value() * other.value()
+  claim never panics
   claim never allocates
 
   (low, high) = limbs.signed_mul(@limbs(), other.limbs())
@@ -151,6 +159,7 @@ pub inline fn I256.mul_wide(self, other: I256) -> WideProduct {
 pub fn I256.mul(self, other: I256) -> I256 fails Overflow {
   tested claim fails == not fits(@value() * other.value())
   tested claim if succeeds { result.value() == @value() * other.value() }
+  claim never panics
   claim never allocates
 
   // The product fits if its high half only repeats the sign of its low half.
@@ -183,6 +192,8 @@ pub fn I256.div_rem(self, divisor: I256) -> Division fails Overflow | DivisionBy
 
 // Returns the quotient, rounded toward zero.
 pub fn I256.div(self, divisor: I256) -> I256 fails Overflow | DivisionByZero {
+  claim (fails DivisionByZero) == (divisor.value() == 0)
+  claim (fails Overflow) == (divisor.value() != 0 and not fits(@value() / divisor.value()))
   tested claim if succeeds { result.value() == @value() / divisor.value() }
   claim never allocates
 

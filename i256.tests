@@ -218,3 +218,9 @@ test "JSON holds a number as a decimal string" {
   expect json.decode<I256>(json.encode(min_value)) == min_value
   expect json.try_decode<I256>(`"4.2"`) is none
 }
+
+test "each failure says what went wrong" {
+  expect "{Overflow {}}" == "the number is out of range"
+  expect "{DivisionByZero {}}" == "division by zero"
+  expect "{NotANumber {}}" == "the text isn't a whole number"
+}

@@ -44,6 +44,7 @@ pub spec fn exact_squared_distance(a: Position, b: Position) -> Int {
 pub fn Position.new(x: i128, y: i128, z: i128) -> Position fails Overflow {
   claim succeeds == is_in_range(x, y, z)
   claim if succeeds { result.x == x and result.y == y and result.z == z }
+  claim never panics
   claim never allocates
 
   Position { x: coordinate(x), y: coordinate(y), z: coordinate(z) }
@@ -57,6 +58,7 @@ pub fn Position.moved_by(self, dx: i128, dy: i128, dz: i128) -> Position fails O
     result.x == @x + dx and result.y == @y + dy and result.z == @z + dz
   }
 
+  claim never panics
   claim never allocates
 
   Position { x: moved(@x, dx), y: moved(@y, dy), z: moved(@z, dz) }
