@@ -18,3 +18,9 @@
    galaxy. It's a tie only if the distances are exactly equal.
 6. Arithmetic and distance comparisons allocate nothing.
 7. Ten million distance comparisons and a million divisions take no more than a few seconds.
+
+## Other rules
+- Decimal text may have a plus sign and any number of leading zeros, and `-0` is zero. Spaces and
+  separators are refused. Text that's both malformed and too long is `NotANumber`.
+- The lowest number divided by -1 overflows, but its `rem` is 0.
+- A light year is the distance that light covers in 365.25 days.
