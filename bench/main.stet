@@ -1,6 +1,6 @@
 // Times ten million distance comparisons and a million divisions, among the ships of a made-up
 // fleet. Each line has totals that depend on every answer.
-import nanospace { Position }
+import nanospace { Position, kilometre }
 import random
 import nanospace/i256 { I256 }
 import ./fleet
@@ -25,7 +25,7 @@ fn compare_ships(ships: [Position], edit rng: random.Rng) -> (Int, Int) {
 // Returns the total of the quotients and the remainders.
 fn divide_distances(ships: [Position], edit rng: random.Rng) -> I256 {
   dividends = ships.map(ship => ship.squared_distance(ships[0]))
-  divisors = List.filled_by(ships.size, i => any_divisor(1 + i % 4, edit rng))
+  divisors = List.filled_by(ships.size, i => fleet.any_divisor(1 + i % 4, edit rng))
   var total = i256.zero
   for _ in 0..divisions {
     answer = dividends[rng.below(dividends.size)].div_rem(divisors[rng.below(divisors.size)])
@@ -35,18 +35,10 @@ fn divide_distances(ships: [Position], edit rng: random.Rng) -> I256 {
   total
 }
 
-// The top limb has at most 16 bits, so that even four limbs are less than most of the dividends.
-fn any_divisor(length: Int, edit rng: random.Rng) -> I256 {
-  var limbs = [u64(0); 4]
-  for i in 0..length - 1 { limbs[i] = rng.next() }
-  limbs[length - 1] = u64(rng.between(1, 0xffff))
-  divisor = I256.from_limbs(limbs)
-  if rng.chance(0.5) { divisor.neg() } else { divisor }
-}
-
 fn main() {
   var rng = random.new(256)
-  ships = fleet.scatter(edit rng)
+  plan = fleet.Plan { stations_per_galaxy: 16, ships_per_station: 32, reach: kilometre }
+  ships = fleet.shuffled(fleet.moor(plan, edit rng), edit rng)
 
   var start = Clock.monotonic()
   (wins, ties) = compare_ships(ships, edit rng)
