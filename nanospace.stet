@@ -5,6 +5,8 @@
 
 pub module
 
+import hint
+import ./estimate
 import ./i256 { I256, Overflow }
 
 // Lengths, in nanometres.
@@ -83,12 +85,21 @@ pub inline fn Position.squared_distance(self, other: Position) -> I256 {
 inline fn square(n: i128) -> I256 { i256.product(n, n) }
 
 // Says which of two ships is nearer to this position.
-pub fn Position.nearer(self, first: Position, second: Position) -> Nearer {
+pub inline fn Position.nearer(self, first: Position, second: Position) -> Nearer {
   spec lead = exact_squared_distance(self, second) - exact_squared_distance(self, first)
 
   tested claim (result is :first) == (lead > 0) and (result is :second) == (lead < 0)
   claim never allocates
 
+  // The estimate settles nearly every case, unless the point is close to both ships.
+  guess = estimate.lead(self, first, second)
+  if not estimate.is_decisive(guess) { return @nearer_in_full(first, second) }
+  if guess < 0 { :second } else { :first }
+}
+
+fn Position.nearer_in_full(self, first: Position, second: Position) -> Nearer {
+  // Keeping this out of a caller's loop leaves the registers to the estimate.
+  hint.no_inline()
   to_first = @squared_distance(first)
   to_second = @squared_distance(second)
   if to_first == to_second { :tie } else if to_first < to_second { :first } else { :second }

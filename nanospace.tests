@@ -1,5 +1,7 @@
+import arrays
 import random
 import ./bit_model { Bits }
+import ./plain
 
 fn bits_of(n: i128) -> Bits { bit_model.from_limbs([u64.wrap(n), u64.wrap(n >> 64)]) }
 
@@ -44,6 +46,98 @@ test "distances of every size agree with bit-by-bit arithmetic" (seed: u64) {
   expect_distances_agree(from, ship, any_position(edit rng))
   neighbour = ship.moved_by(rng.between(-1, 1), rng.between(-1, 1), rng.between(-1, 1))
   expect_distances_agree(from, ship, neighbour)
+}
+
+fn expect_plain_answers(from: Position, a: Position, b: Position) {
+  expect from.squared_distance(a) == plain.squared_distance(from, a)
+  expect from.nearer(a, b) == plain.nearer(from, a, b)
+  expect from.nearer(b, a) == plain.nearer(from, b, a)
+}
+
+// Returns a position that's at most 2^bits away along each axis.
+fn Position.jostled(self, bits: Int, edit rng: random.Rng) -> Position {
+  [x, y, z] = arrays.map([@x, @y, @z], n => {
+    step = ((i128(Int.wrap(rng.next())) << 64) + rng.next()) >> (127 - bits)
+    (n + step).clamp(-max_coordinate, max_coordinate)
+  })
+
+  Position(x, y, z)
+}
+
+test "a game's ships get the plain version's answers" (seed: u64) {
+  // These reach about five million light years, 50,000 light years and a kilometre.
+  var rng = random.new(seed), ships = List<Position>()
+  for _ in 0..2 {
+    galaxy = origin.jostled(105, edit rng)
+    for _ in 0..2 {
+      station = galaxy.jostled(99, edit rng)
+      for _ in 0..2 { ships.push(station.jostled(40, edit rng)) }
+    }
+  }
+
+  for from in ships {
+    for i, a in ships {
+      for b in ships[i..] { expect_plain_answers(from, a, b) }
+    }
+  }
+}
+
+// Swapping two axes about a point keeps the distance from it, so these ships start out tied. Moving
+// them by every amount takes the estimate through the range where it starts to decide.
+test "ships that are nearly tied get the plain version's answers" (seed: u64) {
+  var rng = random.new(seed)
+  for bits in 0..=124 {
+    from = origin.jostled(123, edit rng)
+    ship = from.jostled(if rng.chance(0.5) { 123 } else { rng.between(0, 123) }, edit rng)
+    twin = from.moved_by(ship.y - from.y, ship.x - from.x, ship.z - from.z)
+    expect_plain_answers(from, ship, twin.jostled(bits, edit rng))
+    expect_plain_answers(from.jostled(bits, edit rng), ship, twin)
+    expect_plain_answers(from, ship, ship.jostled(bits, edit rng))
+  }
+}
+
+// Returns a coordinate at one end of a cell, and near the origin or an edge of the universe.
+fn cell_end(edit rng: random.Rng) -> i128 {
+  cell = rng.between(-1, 1) * (1 << 61) + rng.between(-3, 3)
+  place = if rng.chance(0.5) { u64.max_value() } else { 0 }
+  ((i128(cell) << 64) + place).clamp(-max_coordinate, max_coordinate)
+}
+
+fn any_landmark(edit rng: random.Rng) -> Position {
+  Position(cell_end(edit rng), cell_end(edit rng), cell_end(edit rng))
+}
+
+// The estimate is furthest out when its factors are largest and the most is cut from them.
+test "ships on the edges of the universe get the plain version's answers" (seed: u64) {
+  var rng = random.new(seed)
+  for _ in 0..300 {
+    (from, ship) = (any_landmark(edit rng), any_landmark(edit rng))
+    expect_plain_answers(from, ship, any_landmark(edit rng))
+    expect_plain_answers(from, ship, ship.jostled(rng.between(0, 64), edit rng))
+  }
+}
+
+// These are the worst that a search of the universe's edges found.
+test "an estimate with the wrong sign isn't trusted" {
+  (edge, cell) = (max_coordinate, i128(1) << 64)
+  from = Position(edge, cell - 1, 3 * cell)
+  near = Position(-edge + 3 * cell - 1, edge, -edge + cell - 1)
+  far = Position(-edge, -edge + cell, edge - 2 * cell - 1)
+  expect estimate.lead(from, near, far) == -4
+  expect from.nearer(near, far) == :first
+
+  middle = Position(cell - 1, cell - 1, -cell - 1)
+  (low, high) = (Position(-edge, -edge, -edge), Position(edge, edge, edge))
+  expect estimate.lead(middle, low, high) == 1
+  expect middle.nearer(low, high) == :second
+}
+
+test "two ships on one edge of the universe are told apart from the other edge" {
+  sign = each(1, -1)
+  from = Position(-sign * max_coordinate, 0, 0)
+  ship = Position(sign * max_coordinate, light_year, 0)
+  expect from.nearer(ship, ship.moved_by(0, 1_000_000 * light_year, 0)) == :first
+  expect from.nearer(ship.moved_by(0, 0, 1_000_000 * light_year), ship) == :second
 }
 
 test "a nanometre to the side decides it, from another galaxy" {

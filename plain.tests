@@ -1,0 +1,16 @@
+// The package as it was before it was tuned, for the tests to compare against. It's quick enough
+// for far more cases than the bit-by-bit model is.
+import ./i256 { I256 }
+import ./nanospace { Nearer, Position }
+
+pub fn squared_distance(a: Position, b: Position) -> I256 {
+  square(a.x - b.x).add(square(a.y - b.y)).add(square(a.z - b.z))
+}
+
+fn square(n: i128) -> I256 { i256.product(n, n) }
+
+pub fn nearer(from: Position, first: Position, second: Position) -> Nearer {
+  to_first = squared_distance(from, first)
+  to_second = squared_distance(from, second)
+  if to_first == to_second { :tie } else if to_first < to_second { :first } else { :second }
+}
