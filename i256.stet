@@ -7,6 +7,7 @@ pub module
 import ./decimal_digits
 import ./division
 import ./limbs { Limbs }
+import ./u256 { U256 }
 
 // The number is in two's complement. Its limbs are listed from the highest, and only that one is
 // signed, so that ordering by fields, which is what `<` does, is ordering by value.
@@ -83,6 +84,10 @@ pub inline fn I256.from_limbs(limbs: [u64; 4]) -> I256 {
 
 // Returns the four limbs of the number in two's complement, with the lowest first.
 pub inline fn I256.limbs(self) -> [u64; 4] { [@limb0, @limb1, @limb2, u64.wrap(@limb3)] }
+
+internal inline fn I256.from_bits(bits: U256) -> I256 {
+  I256 { limb3: Int.wrap(bits.limb3), limb2: bits.limb2, limb1: bits.limb1, limb0: bits.limb0 }
+}
 
 pub inline fn I256.is_negative(self) -> Bool {
   claim result == (@value() < 0)

@@ -5,24 +5,12 @@
 // stay in registers.
 
 import u128 { U128 }
+import ./u256 { add_with_carry, sub_with_borrow }
 
 pub type Limbs = [u64; 4]
 
 // The unsigned number that four limbs stand for.
 pub spec fn value(x: Limbs) -> Int { x[0] + (x[1] << 64) + (x[2] << 128) + (x[3] << 192) }
-
-// The compiler turns a chain of these into add-with-carry instructions. It doesn't do that for a
-// sum that's worked out in an i128.
-inline fn add_with_carry(a: u64, b: u64, carry: Bool) -> (u64, Bool) {
-  partial = a +% b
-  sum = partial +% u64(carry)
-  (sum, (partial < a) | (sum < partial))
-}
-
-inline fn sub_with_borrow(a: u64, b: u64, borrow: Bool) -> (u64, Bool) {
-  partial = a -% b
-  (partial -% u64(borrow), (a < b) | (partial < u64(borrow)))
-}
 
 // Returns the sum's low limbs, and whether it carried out of the top one.
 pub inline fn add<n>(a: [u64; n], b: [u64; n]) -> ([u64; n], Bool) {

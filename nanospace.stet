@@ -8,6 +8,7 @@ pub module
 import hint
 import ./estimate
 import ./i256 { I256, Overflow }
+import ./squares
 
 // Lengths, in nanometres.
 pub const metre: i128 = 1_000_000_000
@@ -77,12 +78,8 @@ pub inline fn Position.squared_distance(self, other: Position) -> I256 {
   tested claim result.value() == exact_squared_distance(self, other)
   claim never allocates
 
-  square(@x - other.x).add(square(@y - other.y)).add(square(@z - other.z)) catch _ {
-    panic("max_coordinate keeps every squared distance in range")
-  }
+  I256.from_bits(squares.sum_of_gaps(self, other))
 }
-
-inline fn square(n: i128) -> I256 { i256.product(n, n) }
 
 // Says which of two ships is nearer to this position.
 pub inline fn Position.nearer(self, first: Position, second: Position) -> Nearer {

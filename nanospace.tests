@@ -140,6 +140,13 @@ test "two ships on one edge of the universe are told apart from the other edge" 
   expect from.nearer(ship.moved_by(0, 0, 1_000_000 * light_year), ship) == :second
 }
 
+test "a gap whose halves are at their limits squares exactly" {
+  places = [0, 1, (1 << 63) - 1, 1 << 63, (1 << 63) + 1, i128(1 << 64) - 1]
+  n = each(-max_coordinate, -(1 << 64), 0, max_coordinate - (1 << 64)) + each(places)
+  from = each(-max_coordinate, 0, max_coordinate)
+  expect_distances_agree(Position(from, from, from), Position(n, n, n), Position(n, -n, n))
+}
+
 test "a nanometre to the side decides it, from another galaxy" {
   ship = Position(2_500_000 * light_year, 0, 0)
   expect origin.nearer(ship, ship.moved_by(0, 1, 0)) == :first
