@@ -1,79 +1,118 @@
 // Unsigned long division, with a limb for each digit. It's Knuth's Algorithm D, from The Art of
 // Computer Programming, section 4.3.1.
-import ./limbs { Limbs, value }
+//
+// A guess at a limb of the quotient comes from the leading limbs, normalised by a shift that sets
+// the divisor's top bit. It's then never too small, and is too large by at most 2. The other limbs
+// don't affect the guess, so they aren't shifted, and the remainder needn't be shifted back.
+import hint
+import ./u256 { Length, U256 }
 
-// Returns the quotient and the remainder.
-pub inline fn divide(dividend: Limbs, divisor: Limbs) -> (Limbs, Limbs) {
-  require divisor != [0; 4]
+type Shift = Int where 0 <= it < 64
 
-  // Each length of divisor gets its own unrolled code.
-  if divisor[3] != 0 {
-    long_divide(dividend, divisor)
-  } else if divisor[2] != 0 {
-    long_divide(dividend, [divisor[0], divisor[1], divisor[2]])
-  } else if divisor[1] != 0 {
-    long_divide(dividend, [divisor[0], divisor[1]])
+// `leading` is the top limb after normalising.
+data Divisor { number: U256, length: Length, shift: Shift, leading: u64 }
+
+// What's left of the dividend's leading limbs after `guess` times the divisor is taken away. `sign`
+// is the limb above the divisor's: all ones if the guess is too large, and otherwise 0.
+data Attempt { guess: u64, rest: U256, sign: u64 }
+
+// Returns the quotient and the remainder, or none if the divisor is zero.
+pub inline fn divide(x: U256, y: U256) -> (U256, U256)? {
+  // Each length of divisor gets its own straight code, with a step for each limb of the quotient.
+  if y.limb3 != 0 {
+    (limb0, remainder) = normalise(y, 4).first_step(x)
+    (U256 { limb0 }, remainder)
+  } else if y.limb2 != 0 {
+    divisor = normalise(y, 3)
+    (limb1, left1) = divisor.first_step(U256 { limb0: x.limb1, limb1: x.limb2, limb2: x.limb3 })
+    (limb0, remainder) = divisor.next_step(left1.with_lowest(x.limb0))
+    (U256 { limb0, limb1 }, remainder)
+  } else if y.limb1 != 0 {
+    divisor = normalise(y, 2)
+    (limb2, left2) = divisor.first_step(U256 { limb0: x.limb2, limb1: x.limb3 })
+    (limb1, left1) = divisor.next_step(left2.with_lowest(x.limb1))
+    (limb0, remainder) = divisor.next_step(left1.with_lowest(x.limb0))
+    (U256 { limb0, limb1, limb2 }, remainder)
+  } else if y.limb0 != 0 {
+    (quotient, remainder) = divide_by_limb(x, y.limb0)
+    (quotient, U256 { limb0: remainder })
   } else {
-    (quotient, remainder) = divide_by_limb(dividend, divisor[0])
-    (quotient, [remainder, 0, 0, 0])
+    none
   }
 }
 
 // Returns the quotient and the remainder.
-pub inline fn divide_by_limb(dividend: Limbs, divisor: u64) -> (Limbs, u64) {
+pub inline fn divide_by_limb(dividend: U256, divisor: u64) -> (U256, u64) {
   require divisor != 0
 
-  var quotient = [u64(0); 4], remainder = u64(0)
-  for i in reverse 0..4 {
-    (quotient[i], remainder) = remainder.div_wide(dividend[i], divisor)
-  }
-
-  (quotient, remainder)
+  (limb3, left3) = u64(0).div_wide(dividend.limb3, divisor)
+  (limb2, left2) = left3.div_wide(dividend.limb2, divisor)
+  (limb1, left1) = left2.div_wide(dividend.limb1, divisor)
+  (limb0, left0) = left1.div_wide(dividend.limb0, divisor)
+  (U256 { limb0, limb1, limb2, limb3 }, left0)
 }
 
-inline fn long_divide<n>(dividend: Limbs, divisor: [u64; n]) -> (Limbs, Limbs) {
-  require 1 <= n <= 4, divisor[n - 1] != 0
+inline fn normalise(number: U256, length: Length) -> Divisor {
+  require length >= 2
 
-  // Normalising shifts both numbers until the divisor's top bit is set. That leaves the quotient as
-  // it was, and makes the guess at each of its limbs a close one.
-  shift = divisor[n - 1].leading_zeros()
-  normal_divisor = limbs.shift_left(divisor, shift)
-  digits = limbs.shift_left([dividend[0], dividend[1], dividend[2], dividend[3], 0], shift)
-
-  var quotient = [u64(0); 4], partial = [u64(0); n]
-  for i in 0..n { partial[i] = digits[5 - n + i] }
-  for i in reverse 0..5 - n {
-    (quotient[i], partial) = divide_step(partial, digits[i], normal_divisor)
-  }
-
-  var remainder = [u64(0); 4]
-  for i in 0..n { remainder[i] = partial[i] }
-  (quotient, limbs.shift_right(remainder, shift))
+  shift = number.limb(length - 1).leading_zeros()
+  leading = shifted_limb(number, length - 1, shift)
+  Divisor { number: number.lowest(length), length, shift, leading }
 }
 
-// Brings `digit` down after `partial`, and returns one limb of the quotient and what's left. The
-// divisor has to have its top bit set, and be greater than `partial`.
-inline fn divide_step<n>(partial: [u64; n], digit: u64, divisor: [u64; n]) -> (u64, [u64; n]) {
-  require n > 0
+// Returns one limb of the number after a shift to the left.
+inline fn shifted_limb(number: U256, at: Int, count: Shift) -> u64 {
+  (number.limb(at) <<% count) | top_bits(number.limb(at - 1), count)
+}
 
-  var top = partial[n - 1], rest = [digit; n]
-  for i in 1..n { rest[i] = partial[i - 1] }
+// This takes two steps, since one shift can't be by 64.
+inline fn top_bits(limb: u64, count: Shift) -> u64 { (limb >> 1) >> (63 - count) }
 
-  // A guess from the top limbs alone is never too small, and is too large by at most 2.
-  leading = divisor[n - 1]
-  var guess = if top < leading { top.div_wide(rest[n - 1], leading).0 } else { u64.max_value() }
-  (multiple, multiple_top) = limbs.mul_by_limb(divisor, guess)
-  (difference, borrow) = limbs.sub(rest, multiple)
-  (top, rest) = (top -% multiple_top -% u64(borrow), difference)
+// Divides a number that's no longer than the divisor, and returns the quotient and the remainder.
+// The quotient has at most `shift` + 1 bits, and a small guess is seldom wrong.
+inline fn Divisor.first_step(self, part: U256) -> (u64, U256) {
+  top = top_bits(part.limb(@length - 1), @shift)
+  guess = top.div_wide(shifted_limb(part, @length - 1, @shift), @leading).0
+  @settle(@attempt(part, guess))
+}
 
-  // If the guess was too large, the difference is negative, and its top limb isn't 0.
-  while top != 0 {
-    decreases guess
-
-    (sum, carry) = limbs.add(rest, divisor)
-    (top, rest) = (top +% u64(carry), sum)
-    guess -= 1
+// Divides the last step's remainder, with another limb brought down after it. This guess is too
+// large about as often as not, so its first correction takes no branch.
+inline fn Divisor.next_step(self, part: U256) -> (u64, U256) {
+  top = shifted_limb(part, @length, @shift)
+  guess = if top < @leading {
+    top.div_wide(shifted_limb(part, @length - 1, @shift), @leading).0
+  } else {
+    hint.cold_path()
+    u64.max_value()
   }
 
-  (guess, rest)
+  @settle(@correct(@attempt(part, guess)))
+}
+
+inline fn Divisor.attempt(self, part: U256, guess: u64) -> Attempt {
+  (multiple, multiple_top) = @number.mul_by_limb(guess, @length)
+  (rest, borrow) = part.sub(multiple)
+  sign = if @length < 4 { rest.limb(@length) } else { 0 -% multiple_top -% u64(borrow) }
+  Attempt { guess, rest, sign }
+}
+
+// If the guess is too large, this takes 1 from it and adds the divisor back.
+inline fn Divisor.correct(self, last: Attempt) -> Attempt {
+  (rest, carry) = last.rest.add(@number.masked(last.sign))
+  sign = if @length < 4 { rest.limb(@length) } else { last.sign +% u64(carry) }
+  Attempt { guess: last.guess - u64(last.sign != 0), rest, sign }
+}
+
+// Corrects the guess until it's right, and returns it with the remainder.
+inline fn Divisor.settle(self, first: Attempt) -> (u64, U256) {
+  var last = first
+  while last.sign != 0 {
+    decreases last.guess
+
+    hint.cold_path()
+    last = @correct(last)
+  }
+
+  (last.guess, last.rest.lowest(@length))
 }

@@ -1,5 +1,23 @@
 import big { Nat }
-import ./samples { all_ones, edge_limbs, top_bit }
+import random
+import ./plain_division { Limbs }
+import ./samples { all_ones, any_number, edge_limbs, top_bit }
+
+fn of_limbs(x: Limbs) -> U256 { U256 { limb0: x[0], limb1: x[1], limb2: x[2], limb3: x[3] } }
+
+fn to_limbs(x: U256) -> Limbs { [x.limb0, x.limb1, x.limb2, x.limb3] }
+
+fn divide_limbs(dividend: Limbs, divisor: Limbs) -> (Limbs, Limbs) {
+  (quotient, remainder) = divide(of_limbs(dividend), of_limbs(divisor)) else panic("no answer")
+  (to_limbs(quotient), to_limbs(remainder))
+}
+
+// Brings `digit` down after `partial`, and returns one limb of the quotient and what's left.
+fn divide_step(partial: [u64; 2], digit: u64, divisor: [u64; 2]) -> (u64, [u64; 2]) {
+  normal = normalise(of_limbs([divisor[0], divisor[1], 0, 0]), 2)
+  (quotient, left) = normal.next_step(of_limbs([digit, partial[0], partial[1], 0]))
+  (quotient, [left.limb0, left.limb1])
+}
 
 // Returns all 1,296 numbers whose limbs are each at an edge.
 fn edge_patterns() -> List<Limbs> {
@@ -24,7 +42,7 @@ test "every pair of numbers with edge limbs divides exactly" {
     if divisor == [0; 4] { continue }
     big_divisor = Nat.from_limbs(divisor)
     for dividend in patterns {
-      (quotient, remainder) = divide(dividend, divisor)
+      (quotient, remainder) = divide_limbs(dividend, divisor)
       big_remainder = Nat.from_limbs(remainder)
       expect Nat.from_limbs(quotient).mul(big_divisor).add(big_remainder)
         == Nat.from_limbs(dividend)
@@ -47,7 +65,32 @@ test "a divisor of any length is normalised" {
   n = each(0..256)
   var divisor = [u64(0); 4]
   divisor[n / 64] = u64(1) << (n % 64)
-  (quotient, remainder) = divide([all_ones; 4], divisor)
+  (quotient, remainder) = divide_limbs([all_ones; 4], divisor)
   expect Nat.from_limbs(quotient) == Nat.from_limbs([all_ones; 4]).shr(n)
   expect Nat.from_limbs(remainder) == Nat.from_limbs([all_ones; 4]).low_bits(n)
+}
+
+test "numbers of any length get the plain version's answers" (seed: u64) {
+  var rng = random.new(seed)
+  for _ in 0..500 {
+    (dividend, divisor) = (any_number(edit rng).limbs(), any_number(edit rng).limbs())
+    if divisor == [0; 4] { continue }
+    expect divide_limbs(dividend, divisor) == plain_division.divide(dividend, divisor)
+  }
+}
+
+// Edge limbs only make the worst guesses once they're normalised, so here they're shifted down
+// first.
+test "edge limbs get the plain version's answers at every shift" (seed: u64) {
+  var rng = random.new(seed)
+  for shift in 0..64 {
+    for length in 1..=4 {
+      var x = [u64(0); 4], y = [u64(0); 4]
+      for i in 0..4 { x[i] = edge_limbs[rng.below(edge_limbs.size)] }
+      for i in 0..length { y[i] = edge_limbs[rng.below(edge_limbs.size)] }
+      y[length - 1] |= top_bit
+      (x, y) = (plain_division.shift_right(x, shift), plain_division.shift_right(y, shift))
+      expect divide_limbs(x, y) == plain_division.divide(x, y)
+    }
+  }
 }

@@ -4,9 +4,10 @@
 
 pub module
 
+import hint
 import ./decimal_digits
 import ./division
-import ./limbs { Limbs }
+import ./limbs
 import ./u256 { U256 }
 
 // The number is in two's complement. Its limbs are listed from the highest, and only that one is
@@ -85,8 +86,13 @@ pub inline fn I256.from_limbs(limbs: [u64; 4]) -> I256 {
 // Returns the four limbs of the number in two's complement, with the lowest first.
 pub inline fn I256.limbs(self) -> [u64; 4] { [@limb0, @limb1, @limb2, u64.wrap(@limb3)] }
 
+// These two are `from_limbs` and `limbs` for the package's own arithmetic.
 internal inline fn I256.from_bits(bits: U256) -> I256 {
   I256 { limb3: Int.wrap(bits.limb3), limb2: bits.limb2, limb1: bits.limb1, limb0: bits.limb0 }
+}
+
+inline fn I256.to_bits(self) -> U256 {
+  U256 { limb0: @limb0, limb1: @limb1, limb2: @limb2, limb3: u64.wrap(@limb3) }
 }
 
 pub inline fn I256.is_negative(self) -> Bool {
@@ -101,7 +107,7 @@ pub inline fn I256.add(self, other: I256) -> I256 fails Overflow {
   claim never panics
   claim never allocates
 
-  sum = I256.from_limbs(limbs.add(@limbs(), other.limbs()).0)
+  sum = I256.from_bits(@to_bits().add(other.to_bits()).0)
 
   // It overflowed if the sum's sign differs from both of theirs.
   if (sum.limb3 ^ @limb3) & (sum.limb3 ^ other.limb3) < 0 { fail Overflow {} }
@@ -114,7 +120,7 @@ pub inline fn I256.sub(self, other: I256) -> I256 fails Overflow {
   claim never panics
   claim never allocates
 
-  difference = I256.from_limbs(limbs.sub(@limbs(), other.limbs()).0)
+  difference = I256.from_bits(@to_bits().sub(other.to_bits()).0)
 
   // It overflowed if this number's sign differs from both the other's and the difference's.
   if (@limb3 ^ other.limb3) & (@limb3 ^ difference.limb3) < 0 { fail Overflow {} }
@@ -186,12 +192,24 @@ pub fn I256.div_rem(self, divisor: I256) -> Division fails Overflow | DivisionBy
   tested claim if succeeds { result.remainder.value() * @value() >= 0 }
   claim never allocates
 
-  if divisor == zero { fail DivisionByZero {} }
+  // A distance is never negative, so that case gets shorter code of its own.
+  if @is_negative() { return @div_rem_if_negative(divisor) }
+  (quotient, remainder) = division.divide(@to_bits(), divisor.magnitude())
+    else fail DivisionByZero {}
+  Division {
+    quotient: I256.from_bits(quotient.negated_if(divisor.sign_mask())),
+    remainder: I256.from_bits(remainder),
+  }
+}
+
+fn I256.div_rem_if_negative(self, divisor: I256) -> Division fails Overflow | DivisionByZero {
+  hint.no_inline()
   if self == min_value and divisor == I256(-1) { fail Overflow {} }
   (quotient, remainder) = division.divide(@magnitude(), divisor.magnitude())
+    else fail DivisionByZero {}
   Division {
-    quotient: I256.from_limbs(limbs.negate_if(quotient, @sign_mask() ^ divisor.sign_mask())),
-    remainder: I256.from_limbs(limbs.negate_if(remainder, @sign_mask())),
+    quotient: I256.from_bits(quotient.negated_if(@sign_mask() ^ divisor.sign_mask())),
+    remainder: I256.from_bits(remainder.negated_if(@sign_mask())),
   }
 }
 
@@ -211,9 +229,8 @@ pub fn I256.rem(self, divisor: I256) -> I256 fails DivisionByZero {
   tested claim if succeeds { result.value() == @value() % divisor.value() }
   claim never allocates
 
-  if divisor == zero { fail DivisionByZero {} }
-  remainder = division.divide(@magnitude(), divisor.magnitude()).1
-  I256.from_limbs(limbs.negate_if(remainder, @sign_mask()))
+  (_, remainder) = division.divide(@magnitude(), divisor.magnitude()) else fail DivisionByZero {}
+  I256.from_bits(remainder.negated_if(@sign_mask()))
 }
 
 // Reads an optional + or -, and then one or more ASCII digits. Like `to_int`, it allows leading
@@ -225,7 +242,7 @@ pub fn I256.parse(text: Str) -> I256 fails NotANumber | Overflow {
   digits = if is_negative or text.starts_with("+") { text.bytes[1..] } else { text.bytes }
   if digits.is_empty() or not digits.all(byte => byte.is_digit()) { fail NotANumber {} }
   magnitude = decimal_digits.read(digits) else fail Overflow {}
-  number = I256.from_limbs(limbs.negate_if(magnitude, if is_negative { ~0 } else { 0 }))
+  number = I256.from_bits(magnitude.negated_if(if is_negative { ~0 } else { 0 }))
 
   // A magnitude that's too large comes out with the wrong sign.
   if number != zero and number.is_negative() != is_negative { fail Overflow {} }
@@ -251,7 +268,7 @@ pub I256 is Shown, FromText {
 inline fn I256.sign_mask(self) -> u64 { limbs.sign_mask(u64.wrap(@limb3)) }
 
 // The magnitude is unsigned, so even that of `min_value` fits.
-inline fn I256.magnitude(self) -> Limbs { limbs.negate_if(@limbs(), @sign_mask()) }
+inline fn I256.magnitude(self) -> U256 { @to_bits().negated_if(@sign_mask()) }
 
 pub proof fn order_is_by_value(a: I256, b: I256) {
   claim (a < b) == (a.value() < b.value())

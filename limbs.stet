@@ -1,16 +1,26 @@
 // Arithmetic on arrays of 64-bit limbs, with the lowest limb first. They're unsigned unless a
 // function says otherwise.
 //
-// Every array has a size that's known when the package is built, so the loops unroll and the limbs
-// stay in registers.
+// Every array has a size that's known when the package is built, so the loops unroll. Sums,
+// divisions and decimal digits use u256.stet, which is quicker on four limbs.
 
 import u128 { U128 }
-import ./u256 { add_with_carry, sub_with_borrow }
-
-pub type Limbs = [u64; 4]
 
 // The unsigned number that four limbs stand for.
-pub spec fn value(x: Limbs) -> Int { x[0] + (x[1] << 64) + (x[2] << 128) + (x[3] << 192) }
+pub spec fn value(x: [u64; 4]) -> Int { x[0] + (x[1] << 64) + (x[2] << 128) + (x[3] << 192) }
+
+// The compiler turns a chain of these into add-with-carry instructions. It doesn't do that for a
+// sum that's worked out in an i128.
+pub inline fn add_with_carry(a: u64, b: u64, carry: Bool) -> (u64, Bool) {
+  partial = a +% b
+  sum = partial +% u64(carry)
+  (sum, (partial < a) | (sum < partial))
+}
+
+pub inline fn sub_with_borrow(a: u64, b: u64, borrow: Bool) -> (u64, Bool) {
+  partial = a -% b
+  (partial -% u64(borrow), (a < b) | (partial < u64(borrow)))
+}
 
 // Returns the sum's low limbs, and whether it carried out of the top one.
 pub inline fn add<n>(a: [u64; n], b: [u64; n]) -> ([u64; n], Bool) {
@@ -33,13 +43,6 @@ pub inline fn sub<n>(a: [u64; n], b: [u64; n]) -> ([u64; n], Bool) {
 inline fn mul_add(a: u64, b: u64, c: u64, d: u64) -> (u64, u64) {
   total = u128.mul_wide(a, b).wrapping_add(U128 { low: c }).wrapping_add(U128 { low: d })
   (total.low, total.high)
-}
-
-// Returns the product's low limbs, and the one above them.
-pub inline fn mul_by_limb<n>(x: [u64; n], factor: u64) -> ([u64; n], u64) {
-  var product = [u64(0); n], carry = u64(0)
-  for i in 0..n { (product[i], carry) = mul_add(x[i], factor, carry, 0) }
-  (product, carry)
 }
 
 // Returns the low and high halves of the full product.
@@ -77,29 +80,4 @@ inline fn masked<n>(x: [u64; n], mask: u64) -> [u64; n] {
   var kept = x
   for i in 0..n { kept[i] &= mask }
   kept
-}
-
-// Negates a number in two's complement if the mask is all ones, and leaves it alone if it's 0.
-pub inline fn negate_if(x: Limbs, mask: u64) -> Limbs {
-  sub([x[0] ^ mask, x[1] ^ mask, x[2] ^ mask, x[3] ^ mask], [mask; 4]).0
-}
-
-// Bits that leave the top limb are lost.
-pub inline fn shift_left<n>(x: [u64; n], count: Int) -> [u64; n] {
-  require 0 <= count < 64
-
-  // The bits that cross between limbs move in two steps, since one shift can't be by 64.
-  var shifted = x
-  for i in 0..n { shifted[i] = x[i] <<% count }
-  for i in 1..n { shifted[i] |= (x[i - 1] >> 1) >> (63 - count) }
-  shifted
-}
-
-pub inline fn shift_right<n>(x: [u64; n], count: Int) -> [u64; n] {
-  require 0 <= count < 64
-
-  var shifted = x
-  for i in 0..n { shifted[i] = x[i] >> count }
-  for i in 1..n { shifted[i - 1] |= (x[i] <<% 1) <<% (63 - count) }
-  shifted
 }
