@@ -1,43 +1,113 @@
-// Converts unsigned limbs to and from decimal digits, 19 at a time, which is the most that a limb
-// can always hold.
+// Converts unsigned numbers to and from decimal digits.
+//
+// A word is eight digits in a u64, with the first in its lowest byte, so that a few multiplications
+// convert all eight at once.
 import ./division
-import ./u256 { U256 }
+import ./u256 { Length, U256 }
 
-const group_size = 19
-const group_base: u64 = 10_000_000_000_000_000_000
+const powers_of_ten: List<u64> = List.filled_by(16, n => u64(10).pow(n))
+const ten_to_the_8 = u64(10).pow(8)
+const ten_to_the_16 = u64(10).pow(16)
+const five_to_the_16 = u64(5).pow(16)
+const five_to_the_24 = u64(5).pow(24)
 
-// The largest number of four limbs has 78 digits.
-const max_groups = 5
+const zeros_in_ascii: u64 = 0x3030_3030_3030_3030
 
-// Appends the number's digits, with no leading zeros.
-pub fn write(edit out: Text, number: U256) {
-  var groups = [u64(0); max_groups], highest = 0, rest = number
-  for i in 0..max_groups {
-    highest = i
-    (rest, groups[i]) = division.divide_by_limb(rest, group_base)
-    if rest == (U256 {}) { break }
+// The largest number of four limbs has 78 digits, which leaves room for a sign.
+const max_size = 80
+
+// Returns the number's digits with no leading zeros, after a minus sign if that's asked for.
+pub inline fn write(number: U256, is_negative: Bool) -> Text {
+  if (number.limb1 | number.limb2 | number.limb3) == 0 {
+    return if is_negative { "-{number.limb0}" } else { "{number.limb0}" }
   }
 
-  out.add("{groups[highest]}")
-  for i in reverse 0..highest { out.add("{groups[i].zero_pad(group_size)}") }
+  var digits = [u8(0); max_size]
+  above_24 = write_lowest_24(edit digits[56..], number, 3)
+  above_48 = write_lowest_24(edit digits[32..56], above_24, 2)
+  above_72 = write_lowest_24(edit digits[8..32], above_48, 1)
+  digits.store_le64(0, spell(above_72.limb0))
+
+  // The number isn't zero, so one of the words has another digit.
+  var start = 0
+  while digits.load_le64(start) == zeros_in_ascii { start += 8 }
+  start += (digits.load_le64(start) ^ zeros_in_ascii).trailing_zeros() / 8
+  digits[start - 1] = '-'
+  digits[start - Int(is_negative)..].utf8() else panic("digits are ASCII")
 }
 
-// Returns none if the number doesn't fit in four limbs. The caller has to check that there are only
-// digits.
-pub fn read(digits: [u8]) -> U256? {
-  var number = U256 {}
-  for group in digits.chunks(group_size) {
-    var group_value = u64(0), scale = u64(1)
-    for digit in group {
-      group_value = group_value * 10 + (digit - '0')
-      scale *= 10
-    }
+// Writes the number's last 24 digits, and returns what's above them, which has to fit in `length`
+// limbs. Dividing by 10^24 is a shift by 24 bits and a division by 5^24, which is only one limb.
+inline fn write_lowest_24(edit out: [u8], number: U256, length: Length) -> U256 {
+  (above, left) = division.divide_short(number.shifted_right(24), five_to_the_24, length)
 
-    (scaled, spill) = number.mul_by_limb(scale)
-    (sum, carry) = scaled.add(U256 { limb0: group_value })
-    if spill != 0 or carry { return none }
-    number = sum
+  // The 24 digits are left * 2^24 + low, which are divided by 10^16 in the same way.
+  low = number.limb0 & 0xff_ffff
+  shifted = (left << 8) | (low >> 16)
+  last_16 = ((shifted % five_to_the_16) << 16) | (low & 0xffff)
+  out.store_le64(0, spell(shifted / five_to_the_16))
+  out.store_le64(8, spell(last_16 / ten_to_the_8))
+  out.store_le64(16, spell(last_16 % ten_to_the_8))
+  above
+}
+
+// Returns the word for a number, in ASCII. It's split into two fours, then four pairs, and then
+// eight digits. A multiplication and a shift divide all the parts at once.
+inline fn spell(n: u64) -> u64 {
+  require n < ten_to_the_8
+
+  fours = split(n, n / 10_000, 10_000, 32)
+  pairs = split(fours, ((fours *% 10_486) >> 20) & 0x0000_007f_0000_007f, 100, 16)
+  split(pairs, ((pairs *% 103) >> 10) & 0x000f_000f_000f_000f, 10, 8) | zeros_in_ascii
+}
+
+// Replaces each part with its quotient, and its remainder `width` bits above that. This is
+// quotients + ((parts - quotients * divisor) << width), with the constants gathered into a negative
+// one.
+inline fn split(parts: u64, quotients: u64, divisor: u64, width: Int) -> u64 {
+  (parts <<% width) +% quotients *% (1 -% (divisor << width))
+}
+
+// What a run of bytes spells.
+pub type Reading = number(U256) | too_large | malformed
+
+// Reads one or more digits. If there's anything else, it's malformed, however large it is.
+pub inline fn read(digits: [u8]) -> Reading {
+  if digits.size < 16 {
+    return :number(U256 { limb0: digits.parse_digits_u64(10) else return :malformed })
   }
 
-  number
+  // The digits go in groups of 16. The first group is cut short, so that the last one is full.
+  first_size = (digits.size - 1) % 16 + 1
+  first = read_16(digits, 0) else return :malformed
+  var number = U256 { limb0: first / powers_of_ten[16 - first_size] }, lost = u64(0)
+  for at in first_size..digits.size by 16 {
+    group = read_16(digits, at) else return :malformed
+    (scaled, spill) = number.mul_by_limb(ten_to_the_16)
+    (sum, carry) = scaled.add(U256 { limb0: group })
+    (number, lost) = (sum, lost | spill | u64(carry))
+  }
+
+  if lost == 0 { :number(number) } else { :too_large }
+}
+
+// Returns none unless the 16 bytes are all digits.
+inline fn read_16(digits: [u8], at: Int) -> u64? {
+  high = digits.load_le64(at) ^ zeros_in_ascii
+  low = digits.load_le64(at + 8) ^ zeros_in_ascii
+  if (non_digits(high) | non_digits(low)) != 0 { return none }
+  word_value(high) * ten_to_the_8 + word_value(low)
+}
+
+// Returns 0 if every byte is below 10. Adding 6 takes any other to 16 or more.
+inline fn non_digits(word: u64) -> u64 {
+  (word | (word +% 0x0606_0606_0606_0606)) & 0xf0f0_f0f0_f0f0_f0f0
+}
+
+// Joins eight digits into four pairs, then two fours, and then one number. Each multiplication adds
+// a multiple of every part to the next, and what leaves the top isn't wanted.
+inline fn word_value(word: u64) -> u64 {
+  pairs = ((word *% (1 + (10 << 8))) >> 8) & 0x00ff_00ff_00ff_00ff
+  fours = ((pairs *% (1 + (100 << 16))) >> 16) & 0x0000_ffff_0000_ffff
+  (fours *% (1 + (10_000 << 32))) >> 32
 }

@@ -34,21 +34,23 @@ pub inline fn divide(x: U256, y: U256) -> (U256, U256)? {
     (limb0, remainder) = divisor.next_step(left1.with_lowest(x.limb0))
     (U256 { limb0, limb1, limb2 }, remainder)
   } else if y.limb0 != 0 {
-    (quotient, remainder) = divide_by_limb(x, y.limb0)
+    (quotient, remainder) = divide_short(x, y.limb0, 4)
     (quotient, U256 { limb0: remainder })
   } else {
     none
   }
 }
 
-// Returns the quotient and the remainder.
-pub inline fn divide_by_limb(dividend: U256, divisor: u64) -> (U256, u64) {
+// Divides by one limb, and returns the quotient and the remainder. The caller says how many limbs
+// the quotient fits in, since each takes a step.
+pub inline fn divide_short(x: U256, divisor: u64, length: Length) -> (U256, u64) {
   require divisor != 0
 
-  (limb3, left3) = u64(0).div_wide(dividend.limb3, divisor)
-  (limb2, left2) = left3.div_wide(dividend.limb2, divisor)
-  (limb1, left1) = left2.div_wide(dividend.limb1, divisor)
-  (limb0, left0) = left1.div_wide(dividend.limb0, divisor)
+  left4 = if length < 4 { x.limb(length) } else { 0 }
+  (limb3, left3) = if length > 3 { left4.div_wide(x.limb3, divisor) } else { (0, left4) }
+  (limb2, left2) = if length > 2 { left3.div_wide(x.limb2, divisor) } else { (0, left3) }
+  (limb1, left1) = if length > 1 { left2.div_wide(x.limb1, divisor) } else { (0, left2) }
+  (limb0, left0) = left1.div_wide(x.limb0, divisor)
   (U256 { limb0, limb1, limb2, limb3 }, left0)
 }
 

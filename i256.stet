@@ -240,12 +240,16 @@ pub fn I256.parse(text: Str) -> I256 fails NotANumber | Overflow {
 
   is_negative = text.starts_with("-")
   digits = if is_negative or text.starts_with("+") { text.bytes[1..] } else { text.bytes }
-  if digits.is_empty() or not digits.all(byte => byte.is_digit()) { fail NotANumber {} }
-  magnitude = decimal_digits.read(digits) else fail Overflow {}
+  magnitude = match decimal_digits.read(digits) {
+    :number(unsigned) => unsigned
+    :too_large => fail Overflow {}
+    :malformed => fail NotANumber {}
+  }
+
   number = I256.from_bits(magnitude.negated_if(if is_negative { ~0 } else { 0 }))
 
   // A magnitude that's too large comes out with the wrong sign.
-  if number != zero and number.is_negative() != is_negative { fail Overflow {} }
+  if number.is_negative() != is_negative and number != zero { fail Overflow {} }
   number
 }
 
@@ -259,9 +263,7 @@ pub I256 is Shown, FromText {
   fn text(self) -> Text {
     tested claim result == signed_decimal(@value())
 
-    var text = if @is_negative() { "-" } else { "" }
-    decimal_digits.write(edit text, @magnitude())
-    text
+    decimal_digits.write(@magnitude(), @is_negative())
   }
 }
 

@@ -69,6 +69,17 @@ pub inline fn U256.with_lowest(self, limb: u64) -> U256 {
   U256 { limb0: limb, limb1: @limb0, limb2: @limb1, limb3: @limb2 }
 }
 
+pub inline fn U256.shifted_right(self, count: Int) -> U256 {
+  require 0 < count < 64
+
+  U256 {
+    limb0: (@limb0 >> count) | (@limb1 <<% (64 - count)),
+    limb1: (@limb1 >> count) | (@limb2 <<% (64 - count)),
+    limb2: (@limb2 >> count) | (@limb3 <<% (64 - count)),
+    limb3: @limb3 >> count,
+  }
+}
+
 pub inline fn U256.masked(self, mask: u64) -> U256 {
   U256 { limb0: @limb0 & mask, limb1: @limb1 & mask, limb2: @limb2 & mask, limb3: @limb3 & mask }
 }
