@@ -10,6 +10,9 @@ import ./limbs { add_with_carry, sub_with_borrow }
 
 pub data U256 { limb0: u64 = 0, limb1: u64 = 0, limb2: u64 = 0, limb3: u64 = 0 }
 
+// The number that the limbs stand for.
+pub spec fn U256.value(self) -> Int { @limb0 + (@limb1 << 64) + (@limb2 << 128) + (@limb3 << 192) }
+
 // How many limbs a number has.
 pub type Length = Int where 1 <= it <= 4
 
@@ -36,6 +39,8 @@ pub inline fn U256.lowest(self, length: Length) -> U256 {
 
 // Returns the sum's low limbs, and whether it carried out of the top one.
 pub inline fn U256.add(self, other: U256) -> (U256, Bool) {
+  claim result.0.value() + (if result.1 { 1 << 256 } else { 0 }) == @value() + other.value()
+
   (lowest, carry0) = limbs.add([@limb0], [other.limb0])
   (limb1, carry1) = add_with_carry(@limb1, other.limb1, carry0)
   (limb2, carry2) = add_with_carry(@limb2, other.limb2, carry1)
@@ -45,6 +50,8 @@ pub inline fn U256.add(self, other: U256) -> (U256, Bool) {
 
 // Returns the difference's low limbs, and whether it borrowed from above the top one.
 pub inline fn U256.sub(self, other: U256) -> (U256, Bool) {
+  claim result.0.value() - (if result.1 { 1 << 256 } else { 0 }) == @value() - other.value()
+
   (lowest, borrow0) = limbs.sub([@limb0], [other.limb0])
   (limb1, borrow1) = sub_with_borrow(@limb1, other.limb1, borrow0)
   (limb2, borrow2) = sub_with_borrow(@limb2, other.limb2, borrow1)
