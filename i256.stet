@@ -270,7 +270,11 @@ pub I256 is Shown, FromText {
 inline fn I256.sign_mask(self) -> u64 { limbs.sign_mask(u64.wrap(@limb3)) }
 
 // The magnitude is unsigned, so even that of `min_value` fits.
-inline fn I256.magnitude(self) -> U256 { @to_bits().negated_if(@sign_mask()) }
+inline fn I256.magnitude(self) -> U256 {
+  claim result.value() == @value().abs()
+
+  @to_bits().negated_if(@sign_mask())
+}
 
 pub proof fn order_is_by_value(a: I256, b: I256) {
   claim (a < b) == (a.value() < b.value())
