@@ -4,7 +4,6 @@
 // A guess at a limb of the quotient comes from the leading limbs, normalised by a shift that sets
 // the divisor's top bit. It's then never too small, and is too large by at most 2. The other limbs
 // don't affect the guess, so they aren't shifted, and the remainder needn't be shifted back.
-import hint
 import ./u256 { Length, U256 }
 
 type Shift = Int where 0 <= it < 64
@@ -85,7 +84,6 @@ inline fn Divisor.next_step(self, part: U256) -> (u64, U256) {
   guess = if top < @leading {
     top.div_wide(shifted_limb(part, @length - 1, @shift), @leading).0
   } else {
-    hint.cold_path()
     u64.max_value()
   }
 
@@ -112,7 +110,6 @@ inline fn Divisor.settle(self, first: Attempt) -> (u64, U256) {
   while last.sign != 0 {
     decreases last.guess
 
-    hint.cold_path()
     last = @correct(last)
   }
 

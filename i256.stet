@@ -4,7 +4,6 @@
 
 pub module
 
-import hint
 import ./decimal_digits
 import ./division
 import ./limbs
@@ -203,7 +202,6 @@ pub fn I256.div_rem(self, divisor: I256) -> Division fails Overflow | DivisionBy
 }
 
 fn I256.div_rem_if_negative(self, divisor: I256) -> Division fails Overflow | DivisionByZero {
-  hint.no_inline()
   if self == min_value and divisor == I256(-1) { fail Overflow {} }
   (quotient, remainder) = division.divide(@magnitude(), divisor.magnitude())
     else fail DivisionByZero {}

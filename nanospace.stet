@@ -5,7 +5,6 @@
 
 pub module
 
-import hint
 import ./estimate
 import ./i256 { I256, Overflow }
 import ./squares
@@ -95,8 +94,6 @@ pub inline fn Position.nearer(self, first: Position, second: Position) -> Nearer
 }
 
 fn Position.nearer_in_full(self, first: Position, second: Position) -> Nearer {
-  // Keeping this out of a caller's loop leaves the registers to the estimate.
-  hint.no_inline()
   to_first = @squared_distance(first)
   to_second = @squared_distance(second)
   if to_first == to_second { :tie } else if to_first < to_second { :first } else { :second }

@@ -1,4 +1,3 @@
-import arrays
 import random
 import ./bit_model { Bits }
 import ./plain
@@ -56,12 +55,12 @@ fn expect_plain_answers(from: Position, a: Position, b: Position) {
 
 // Returns a position that's at most 2^bits away along each axis.
 fn Position.jostled(self, bits: Int, edit rng: random.Rng) -> Position {
-  [x, y, z] = arrays.map([@x, @y, @z], n => {
-    step = ((i128(Int.wrap(rng.next())) << 64) + rng.next()) >> (127 - bits)
-    (n + step).clamp(-max_coordinate, max_coordinate)
-  })
+  Position(jostle(@x, bits, edit rng), jostle(@y, bits, edit rng), jostle(@z, bits, edit rng))
+}
 
-  Position(x, y, z)
+fn jostle(n: i128, bits: Int, edit rng: random.Rng) -> i128 {
+  step = ((i128(Int.wrap(rng.next())) << 64) + rng.next()) >> (127 - bits)
+  (n + step).clamp(-max_coordinate, max_coordinate)
 }
 
 test "a game's ships get the plain version's answers" (seed: u64) {

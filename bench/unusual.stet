@@ -1,5 +1,4 @@
 // Times input that's unlike the game's, to show whether tuning for that has made anything slower.
-import arrays
 import nanospace { Position, kilometre, light_year, max_coordinate, origin }
 import random
 import nanospace/i256 { I256 }
@@ -25,10 +24,11 @@ fn time_decisions(name: Str, trios: [[Position; 3]]) {
 }
 
 fn trios_near(centre: Position, reach: i128, edit rng: random.Rng) -> List<[Position; 3]> {
-  List.filled_by(
-    samples,
-    _ => arrays.map([0; 3], _ => fleet.somewhere_near(centre, reach, edit rng)),
-  )
+  List.filled_by(samples, _ => [
+    fleet.somewhere_near(centre, reach, edit rng),
+    fleet.somewhere_near(centre, reach, edit rng),
+    fleet.somewhere_near(centre, reach, edit rng),
+  ])
 }
 
 fn time_numbers(name: Str, pairs: [(I256, I256)]) {
