@@ -11,6 +11,12 @@ data Gap { high: Int, low: Int }
 // negative, so they're added up first, and then there's only one sign to extend.
 pub inline fn sum_of_gaps(a: Position, b: Position) -> U256 {
   (x, y, z) = (gap(a.x, b.x), gap(a.y, b.y), gap(a.z, b.z))
+
+  // Within about nine million km, only the low halves' squares are left.
+  if (x.high | y.high | z.high) == 0 {
+    return square(x.low).add(square(y.low)).0.add(square(z.low)).0
+  }
+
   cross = product(x.high, x.low) + product(y.high, y.low) + product(z.high, z.low)
   middle = U256 {
     limb1: u64.wrap(cross) <<% 1,
@@ -19,6 +25,11 @@ pub inline fn sum_of_gaps(a: Position, b: Position) -> U256 {
   }
 
   middle.add(x.outer_terms()).0.add(y.outer_terms()).0.add(z.outer_terms()).0
+}
+
+inline fn square(n: Int) -> U256 {
+  bits = u128.wrap(product(n, n))
+  U256 { limb0: bits.low, limb1: bits.high }
 }
 
 // Returns high^2 * 2^128 + low^2.
