@@ -22,10 +22,9 @@ fn main() {
 }
 ```
 
-demo/main.stet is a longer example, and bench/main.stet times the package on a made-up fleet of 4,096 ships in eight galaxies. On one core of an AMD EPYC, its ten million comparisons take about 0.3 s, and its million divisions about 0.04 s.
+demo/main.stet is a longer example.
 
     stet build demo/main.stet -o tmp/demo && tmp/demo
-    stet build bench/main.stet -o tmp/bench && tmp/bench
 
 ## Positions
 Coordinates are i128s, in nanometres, and `metre`, `kilometre` and `light_year` are constants. Each coordinate can go as far as `max_coordinate`, about 4.5 trillion light years, either side of `origin`.
@@ -54,6 +53,23 @@ An I256 runs from -2^255 to 2^255 - 1, in two's complement. Compare them with `=
 | `a.div(b)` | Just the quotient | `DivisionByZero`, `Overflow` |
 | `a.rem(b)` | Just the remainder | `DivisionByZero` |
 
+## Speed
+bench/game.stet times a made-up fleet of 10,032 ships, at 304 stations in eight galaxies. On one core of a 2.3 GHz Xeon it takes about 3.6 s, and 1.2 MB. A position is 48 bytes, and the times include picking the ships.
+
+| Work | Time |
+|-|-|
+| 100 million decisions among ships picked at random | 1.3 s |
+| 50 million in scans of the whole fleet | 0.46 s |
+| 50 million in scans of one distant station | 0.45 s |
+| 20 million squared distances, divided and added up | 1.1 s |
+| 2 million squared distances, written in decimal and read back | 0.34 s |
+
+`nearer` first estimates the difference between the two squared distances, and only trusts the estimate if it's larger than its greatest possible error (estimate.stet). Otherwise it works both out in full, which takes 15 to 25 ns. That happens for near ties, and when the point is within some tens of thousands of light years of both ships, or within a few hundred if they're at one station.
+
+bench/main.stet times ten million comparisons and a million divisions, which take about 0.15 s, and bench/unusual.stet times ties, close ships and small numbers.
+
+    stet build bench/game.stet -o tmp/game && tmp/game
+
 ## What's proved, and what's only tested
 These are proved for every input:
 - Addition, subtraction, negation, `abs` and conversion to and from i128 give the exact answer if it fits, and fail if it doesn't.
@@ -63,10 +79,10 @@ These are proved for every input:
 - Arithmetic, parsing and distance comparisons allocate nothing. Printing a number does allocate its text.
 - Adding, subtracting, multiplying, and making or moving a position never panic.
 
-These are only tested, against arithmetic that works one bit at a time (bit_model.tests), on generated numbers and on edge cases:
+These are only tested, against arithmetic that works one bit at a time (bit_model.tests) and the package's plain code from before it was tuned (plain*.tests), on generated numbers and on edge cases:
 - The values of products, and when `mul` overflows.
 - The values of quotients and remainders. Quotient times divisor plus remainder gives back the dividend, and the remainder is smaller in magnitude than the divisor.
 - Decimal conversion, in both directions.
-- Squared distances, and which ship is nearer.
+- Squared distances, and which ship is nearer. That includes the bound on the estimate's error.
 
-Division, decimal conversion and distances keep a few checks at run time, which only a bug in the package could trip, and which would then panic. test/full_size.sh checks the benchmark's totals, and that it finishes in five seconds.
+Division, decimal conversion and distances keep a few checks at run time, which only a bug in the package could trip, and which would then panic. test/full_size.sh checks bench/main.stet's totals, and that it finishes in five seconds. test/game_load.sh checks the game's totals.
