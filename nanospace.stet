@@ -74,7 +74,8 @@ fn moved(from: Coordinate, step: i128) -> Coordinate {
 
 // Returns the square of the distance, in square nanometres.
 pub inline fn Position.squared_distance(self, other: Position) -> I256 {
-  tested claim result.value() == exact_squared_distance(self, other)
+  claim result.value() == exact_squared_distance(self, other)
+  claim never panics
   claim never allocates
 
   I256.from_bits(squares.sum_of_gaps(self, other))

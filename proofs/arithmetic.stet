@@ -1,0 +1,11 @@
+// Facts about whole numbers, which the package's proofs share.
+
+pub proof fn product_is_within(a: Int, b: Int, most_a: Int, most_b: Int) {
+  require a.abs() <= most_a, b.abs() <= most_b
+
+  claim (a * b).abs() <= most_a * most_b
+  claim if a == b { a * b >= 0 }
+
+  product_grows(a.abs(), b.abs(), most_a, most_b)
+  cases a < 0, b < 0
+}
