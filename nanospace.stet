@@ -85,7 +85,9 @@ pub inline fn Position.squared_distance(self, other: Position) -> I256 {
 pub inline fn Position.nearer(self, first: Position, second: Position) -> Nearer {
   spec lead = exact_squared_distance(self, second) - exact_squared_distance(self, first)
 
-  tested claim (result is :first) == (lead > 0) and (result is :second) == (lead < 0)
+  claim (result is :first) == (lead > 0) and (result is :second) == (lead < 0)
+  claim (result is :tie) == (lead == 0)
+  claim never panics
   claim never allocates
 
   // The estimate settles nearly every case, unless the point is close to both ships.
