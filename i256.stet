@@ -146,7 +146,7 @@ pub fn I256.abs(self) -> I256 fails Overflow {
 
 // Multiplies two i128s. Their product always fits.
 pub inline fn product(a: i128, b: i128) -> I256 {
-  tested claim result.value() == a * b
+  claim result.value() == a * b
   claim never panics
   claim never allocates
 
@@ -158,7 +158,7 @@ inline fn limbs_of_i128(n: i128) -> [u64; 2] { [u64.wrap(n), u64.wrap(n >> 64)] 
 
 // Returns all 512 bits of the product, so it can't overflow.
 pub inline fn I256.mul_wide(self, other: I256) -> WideProduct {
-  tested claim (result.high.value() << 256) + limbs.value(result.low) == @value() * other.value()
+  claim (result.high.value() << 256) + limbs.value(result.low) == @value() * other.value()
   claim never panics
   claim never allocates
 
@@ -167,8 +167,8 @@ pub inline fn I256.mul_wide(self, other: I256) -> WideProduct {
 }
 
 pub fn I256.mul(self, other: I256) -> I256 fails Overflow {
-  tested claim fails == not fits(@value() * other.value())
-  tested claim if succeeds { result.value() == @value() * other.value() }
+  claim fails == not fits(@value() * other.value())
+  claim if succeeds { result.value() == @value() * other.value() }
   claim never panics
   claim never allocates
 
