@@ -4,19 +4,65 @@
 // A guess at a limb of the quotient comes from the leading limbs, normalised by a shift that sets
 // the divisor's top bit. It's then never too small, and is too large by at most 2. The other limbs
 // don't affect the guess, so they aren't shifted, and the remainder needn't be shifted back.
+import ./limbs { raised }
 import ./u256 { Length, U256 }
+
+part proofs/division
 
 type Shift = Int where 0 <= it < 64
 
 // `leading` is the top limb after normalising.
-data Divisor { number: U256, length: Length, shift: Shift, leading: u64 }
+type Divisor { number: U256, length: Length, shift: Shift, leading: u64 }
+  claim @length >= 2 and @leading >= 1 << 63
+  claim 0 < @number.value() < raised(1, @length)
+  claim leads(@leading, @number.value() << @shift, @length)
+
+// Whether `top` is the number without its lowest `length` - 1 limbs.
+spec fn leads(top: Int, number: Int, length: Int) -> Bool {
+  raised(top, length - 1) <= number < raised(top + 1, length - 1)
+}
 
 // What's left of the dividend's leading limbs after `guess` times the divisor is taken away. `sign`
 // is the limb above the divisor's: all ones if the guess is too large, and otherwise 0.
 data Attempt { guess: u64, rest: U256, sign: u64 }
 
+// What's left, which is negative if the guess is too large.
+spec fn Attempt.left(self) -> Int {
+  @rest.value() - if @sign == 0 { 0 } else { 1 << 256 }
+}
+
+// The number that an attempt is dividing.
+spec fn Divisor.dividend(self, attempt: Attempt) -> Int {
+  attempt.guess * @number.value() + attempt.left()
+}
+
+// A guess is close if it leaves this much. It isn't too small, it's too large by at most 2, and one
+// limb can hold the sign.
+spec fn Divisor.is_close(self, left: Int) -> Bool {
+  -raised(1, @length) <= left < @number.value() and left >= -2 * @number.value()
+}
+
+spec fn Divisor.can_settle(self, attempt: Attempt) -> Bool {
+  (attempt.sign == 0 or attempt.sign == u64.max_value())
+    and @is_close(attempt.left())
+    and @dividend(attempt) >= 0
+}
+
+// Whether these are the quotient and the remainder.
+pub spec fn is_division(dividend: Int, divisor: Int, quotient: Int, remainder: Int) -> Bool {
+  quotient * divisor + remainder == dividend and 0 <= remainder < divisor
+}
+
 // Returns the quotient and the remainder, or none if the divisor is zero.
 pub inline fn divide(x: U256, y: U256) -> (U256, U256)? {
+  claim (result is none) == (y.value() == 0)
+  claim if result is some((quotient, remainder)) {
+    is_division(x.value(), y.value(), quotient.value(), remainder.value())
+  }
+
+  claim never panics
+  claim terminates
+
   // Each length of divisor gets its own straight code, with a step for each limb of the quotient.
   if y.limb3 != 0 {
     (limb0, remainder) = normalise(y, 4).first_step(x)
@@ -44,6 +90,9 @@ pub inline fn divide(x: U256, y: U256) -> (U256, U256)? {
 // the quotient fits in, since each takes a step.
 pub inline fn divide_short(x: U256, divisor: u64, length: Length) -> (U256, u64) {
   require divisor != 0
+  proved require x.value() < raised(divisor, length)
+  claim is_division(x.value(), divisor, result.0.value(), result.1)
+  claim result.0.value() < raised(1, length)
 
   left4 = if length < 4 { x.limb(length) } else { 0 }
   (limb3, left3) = if length > 3 { left4.div_wide(x.limb3, divisor) } else { (0, left4) }
@@ -55,9 +104,13 @@ pub inline fn divide_short(x: U256, divisor: u64, length: Length) -> (U256, u64)
 
 inline fn normalise(number: U256, length: Length) -> Divisor {
   require length >= 2
+  proved require number.limb(length - 1) != 0 and number.value() < raised(1, length)
+  claim result.number == number and result.length == length
 
   shift = number.limb(length - 1).leading_zeros()
   leading = shifted_limb(number, length - 1, shift)
+  proof leading_zeros_normalise(number.limb(length - 1))
+  proof shifted_limbs_lead(number, length, shift)
   Divisor { number: number.lowest(length), length, shift, leading }
 }
 
@@ -72,14 +125,22 @@ inline fn top_bits(limb: u64, count: Shift) -> u64 { (limb >> 1) >> (63 - count)
 // Divides a number that's no longer than the divisor, and returns the quotient and the remainder.
 // The quotient has at most `shift` + 1 bits, and a small guess is seldom wrong.
 inline fn Divisor.first_step(self, part: U256) -> (u64, U256) {
+  proved require part.value() < raised(1, @length)
+  claim is_division(part.value(), @number.value(), result.0, result.1.value())
+
   top = top_bits(part.limb(@length - 1), @shift)
   guess = top.div_wide(shifted_limb(part, @length - 1, @shift), @leading).0
+  proof shifted_limbs_lead(part, @length, @shift)
+  proof @guess_is_close(part.value(), (top << 64) + shifted_limb(part, @length - 1, @shift), guess)
   @settle(@attempt(part, guess))
 }
 
 // Divides the last step's remainder, with another limb brought down after it. This guess is too
 // large about as often as not, so its first correction takes no branch.
 inline fn Divisor.next_step(self, part: U256) -> (u64, U256) {
+  proved require @length < 4 and part.value() < @number.value() << 64
+  claim is_division(part.value(), @number.value(), result.0, result.1.value())
+
   top = shifted_limb(part, @length, @shift)
   guess = if top < @leading {
     top.div_wide(shifted_limb(part, @length - 1, @shift), @leading).0
@@ -87,10 +148,15 @@ inline fn Divisor.next_step(self, part: U256) -> (u64, U256) {
     u64.max_value()
   }
 
+  proof @longer_part_leads(part)
+  proof @guess_is_close(part.value(), (top << 64) + shifted_limb(part, @length - 1, @shift), guess)
   @settle(@correct(@attempt(part, guess)))
 }
 
 inline fn Divisor.attempt(self, part: U256, guess: u64) -> Attempt {
+  proved require @is_close(part.value() - guess * @number.value())
+  claim @can_settle(result) and @dividend(result) == part.value()
+
   (multiple, multiple_top) = @number.mul_by_limb(guess, @length)
   (rest, borrow) = part.sub(multiple)
   sign = if @length < 4 { rest.limb(@length) } else { 0 -% multiple_top -% u64(borrow) }
@@ -99,6 +165,10 @@ inline fn Divisor.attempt(self, part: U256, guess: u64) -> Attempt {
 
 // If the guess is too large, this takes 1 from it and adds the divisor back.
 inline fn Divisor.correct(self, last: Attempt) -> Attempt {
+  proved require @can_settle(last)
+  claim @can_settle(result) and @dividend(result) == @dividend(last)
+  claim if last.sign != 0 { result.guess == last.guess - 1 }
+
   (rest, carry) = last.rest.add(@number.masked(last.sign))
   sign = if @length < 4 { rest.limb(@length) } else { last.sign +% u64(carry) }
   Attempt { guess: last.guess - u64(last.sign != 0), rest, sign }
@@ -106,8 +176,12 @@ inline fn Divisor.correct(self, last: Attempt) -> Attempt {
 
 // Corrects the guess until it's right, and returns it with the remainder.
 inline fn Divisor.settle(self, first: Attempt) -> (u64, U256) {
+  proved require @can_settle(first)
+  claim is_division(@dividend(first), @number.value(), result.0, result.1.value())
+
   var last = first
   while last.sign != 0 {
+    invariant @can_settle(last) and @dividend(last) == @dividend(first)
     decreases last.guess
 
     last = @correct(last)

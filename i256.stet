@@ -21,6 +21,14 @@ pub data WideProduct { high: I256, low: [u64; 4] }
 
 pub data Division { quotient: I256, remainder: I256 }
 
+// Whether these are the answers that `/` and `%` give for unbounded integers. It's for use in
+// claims.
+pub spec fn Division.is_exact(self, dividend: Int, divisor: Int) -> Bool {
+  divisor != 0
+    and @quotient.value() == dividend / divisor
+    and @remainder.value() == dividend % divisor
+}
+
 // The exact answer is outside the range that can be held.
 pub data Overflow {}
 
@@ -183,18 +191,24 @@ pub fn I256.mul(self, other: I256) -> I256 fails Overflow {
 pub fn I256.div_rem(self, divisor: I256) -> Division fails Overflow | DivisionByZero {
   claim (fails DivisionByZero) == (divisor.value() == 0)
   claim (fails Overflow) == (divisor.value() != 0 and not fits(@value() / divisor.value()))
-  tested claim if succeeds {
+  claim if succeeds { result.is_exact(@value(), divisor.value()) }
+  claim if succeeds {
     result.quotient.value() * divisor.value() + result.remainder.value() == @value()
   }
 
-  tested claim if succeeds { result.remainder.value().abs() < divisor.value().abs() }
-  tested claim if succeeds { result.remainder.value() * @value() >= 0 }
+  claim if succeeds { result.remainder.value().abs() < divisor.value().abs() }
+  claim if succeeds { result.remainder.value() * @value() >= 0 }
+  claim never panics
+  claim terminates
   claim never allocates
+
+  proof if divisor.value() != 0 { division.parts_give_dividend(@value(), divisor.value()) }
 
   // A distance is never negative, so that case gets shorter code of its own.
   if @is_negative() { return @div_rem_if_negative(divisor) }
   (quotient, remainder) = division.divide(@to_bits(), divisor.magnitude())
     else fail DivisionByZero {}
+  proof division.signs_follow(@value(), divisor.value(), quotient.value(), remainder.value())
   Division {
     quotient: I256.from_bits(quotient.negated_if(divisor.sign_mask())),
     remainder: I256.from_bits(remainder),
@@ -202,9 +216,15 @@ pub fn I256.div_rem(self, divisor: I256) -> Division fails Overflow | DivisionBy
 }
 
 fn I256.div_rem_if_negative(self, divisor: I256) -> Division fails Overflow | DivisionByZero {
+  proved require @value() < 0
+  claim (fails DivisionByZero) == (divisor.value() == 0)
+  claim (fails Overflow) == (divisor.value() != 0 and not fits(@value() / divisor.value()))
+  claim if succeeds { result.is_exact(@value(), divisor.value()) }
+
   if self == min_value and divisor == I256(-1) { fail Overflow {} }
   (quotient, remainder) = division.divide(@magnitude(), divisor.magnitude())
     else fail DivisionByZero {}
+  proof division.signs_follow(@value(), divisor.value(), quotient.value(), remainder.value())
   Division {
     quotient: I256.from_bits(quotient.negated_if(@sign_mask() ^ divisor.sign_mask())),
     remainder: I256.from_bits(remainder.negated_if(@sign_mask())),
@@ -215,7 +235,9 @@ fn I256.div_rem_if_negative(self, divisor: I256) -> Division fails Overflow | Di
 pub fn I256.div(self, divisor: I256) -> I256 fails Overflow | DivisionByZero {
   claim (fails DivisionByZero) == (divisor.value() == 0)
   claim (fails Overflow) == (divisor.value() != 0 and not fits(@value() / divisor.value()))
-  tested claim if succeeds { result.value() == @value() / divisor.value() }
+  claim if succeeds { result.value() == @value() / divisor.value() }
+  claim never panics
+  claim terminates
   claim never allocates
 
   @div_rem(divisor).quotient
@@ -224,10 +246,14 @@ pub fn I256.div(self, divisor: I256) -> I256 fails Overflow | DivisionByZero {
 // Returns the remainder, which has the dividend's sign. It fits even if the quotient wouldn't.
 pub fn I256.rem(self, divisor: I256) -> I256 fails DivisionByZero {
   claim fails == (divisor.value() == 0)
-  tested claim if succeeds { result.value() == @value() % divisor.value() }
+  claim if succeeds { result.value() == @value() % divisor.value() }
+  claim never panics
+  claim terminates
   claim never allocates
 
-  (_, remainder) = division.divide(@magnitude(), divisor.magnitude()) else fail DivisionByZero {}
+  (_quotient, remainder) = division.divide(@magnitude(), divisor.magnitude())
+    else fail DivisionByZero {}
+  proof division.signs_follow(@value(), divisor.value(), _quotient.value(), remainder.value())
   I256.from_bits(remainder.negated_if(@sign_mask()))
 }
 

@@ -6,7 +6,7 @@
 // Each chain starts with a call on an array of one limb. If it starts with a literal `false`, the
 // compiler saves the first carry in a register and loads it back.
 import u128
-import ./limbs { add_with_carry, sub_with_borrow }
+import ./limbs { add_with_carry, raised, sub_with_borrow }
 
 pub data U256 { limb0: u64 = 0, limb1: u64 = 0, limb2: u64 = 0, limb3: u64 = 0 }
 
@@ -62,6 +62,10 @@ pub inline fn U256.sub(self, other: U256) -> (U256, Bool) {
 // Returns the product's low limbs, and the one above them. Only the lowest `length` limbs are read,
 // since the compiler doesn't drop a multiplication by zero.
 pub inline fn U256.mul_by_limb(self, factor: u64, length: Length = 4) -> (U256, u64) {
+  claim if @value() < raised(1, length) {
+    result.0.value() + (result.1 << 256) == @value() * factor
+  }
+
   p0 = u128.mul_wide(@limb0, factor)
   p1 = if length > 1 { u128.mul_wide(@limb1, factor) } else { u128.zero }
   p2 = if length > 2 { u128.mul_wide(@limb2, factor) } else { u128.zero }
@@ -93,6 +97,11 @@ pub inline fn U256.masked(self, mask: u64) -> U256 {
 
 // Negates a number in two's complement if the mask is all ones, and leaves it alone if it's 0.
 pub inline fn U256.negated_if(self, mask: u64) -> U256 {
+  claim if mask == 0 { result == self }
+  claim if mask == u64.max_value() {
+    result.value() == if @value() == 0 { 0 } else { (1 << 256) - @value() }
+  }
+
   flipped = U256 {
     limb0: @limb0 ^ mask,
     limb1: @limb1 ^ mask,
