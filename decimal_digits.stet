@@ -5,6 +5,8 @@
 import ./division
 import ./u256 { Length, U256 }
 
+part proofs/decimal_digits
+
 const powers_of_ten: List<u64> = List.filled_by(16, n => u64(10).pow(n))
 const ten_to_the_8 = u64(10).pow(8)
 const ten_to_the_16 = u64(10).pow(16)
@@ -15,6 +17,29 @@ const zeros_in_ascii: u64 = 0x3030_3030_3030_3030
 
 // The largest number of four limbs has 78 digits, which leaves room for a sign.
 const max_size = 80
+
+pub spec fn are_digits(bytes: [u8]) -> Bool {
+  every byte in bytes { '0' <= byte <= '9' }
+}
+
+// These are for a word whose bytes are 0 to 9, and not ASCII.
+spec fn holds_digits(word: u64) -> Bool {
+  every k in 0..8 { byte_of(word, k) < 10 }
+}
+
+spec fn word_number(word: u64) -> Int { four_at(word, 0) * 10_000 + four_at(word, 4) }
+
+spec fn four_at(word: u64, at: Int) -> Int {
+  require 0 <= at <= 4
+
+  pair_at(word, at) * 100 + pair_at(word, at + 2)
+}
+
+spec fn pair_at(word: u64, at: Int) -> Int {
+  require 0 <= at <= 6
+
+  byte_of(word, at) * 10 + byte_of(word, at + 1)
+}
 
 // Returns the number's digits with no leading zeros, after a minus sign if that's asked for.
 pub inline fn write(number: U256, is_negative: Bool) -> Text {
@@ -73,16 +98,32 @@ pub type Reading = number(U256) | too_large | malformed
 
 // Reads one or more digits. If there's anything else, it's malformed, however large it is.
 pub inline fn read(digits: [u8]) -> Reading {
+  claim (result is :malformed) == (digits.is_empty() or not are_digits(digits))
+  claim if result is :number(n) { n.value() == value_of_digits(digits, 10) }
+  claim if result is :too_large { value_of_digits(digits, 10) >= 1 << 256 }
+  claim never panics
+
   if digits.size < 16 {
+    proof if are_digits(digits) { short_digits_fit(digits) }
     return :number(U256 { limb0: digits.parse_digits_u64(10) else return :malformed })
   }
 
   // The digits go in groups of 16. The first group is cut short, so that the last one is full.
   first_size = (digits.size - 1) % 16 + 1
   first = read_16(digits, 0) else return :malformed
+  proof first_group_is_quotient(digits, first_size)
   var number = U256 { limb0: first / powers_of_ten[16 - first_size] }, lost = u64(0)
   for at in first_size..digits.size by 16 {
+    invariant (digits.size - at) % 16 == 0
+    invariant are_digits(digits[..at])
+    invariant if lost == 0 {
+      number.value() == value_of_digits(digits[..at], 10)
+    } else {
+      value_of_digits(digits[..at], 10) >= 1 << 256
+    }
+
     group = read_16(digits, at) else return :malformed
+    proof digits_join(digits, 0, at, at + 16)
     (scaled, spill) = number.mul_by_limb(ten_to_the_16)
     (sum, carry) = scaled.add(U256 { limb0: group })
     (number, lost) = (sum, lost | spill | u64(carry))
@@ -93,6 +134,13 @@ pub inline fn read(digits: [u8]) -> Reading {
 
 // Returns none unless the 16 bytes are all digits.
 inline fn read_16(digits: [u8], at: Int) -> u64? {
+  proved require 0 <= at <= digits.size - 16
+  claim (result is not none) == are_digits(digits[at..at + 16])
+  claim if result is some(n) { n == value_of_digits(digits[at..at + 16], 10) }
+
+  proof word_matches_bytes(digits, at)
+  proof word_matches_bytes(digits, at + 8)
+  proof digits_join(digits, at, at + 8, at + 16)
   high = digits.load_le64(at) ^ zeros_in_ascii
   low = digits.load_le64(at + 8) ^ zeros_in_ascii
   if (non_digits(high) | non_digits(low)) != 0 { return none }
@@ -101,12 +149,16 @@ inline fn read_16(digits: [u8], at: Int) -> u64? {
 
 // Returns 0 if every byte is below 10. Adding 6 takes any other to 16 or more.
 inline fn non_digits(word: u64) -> u64 {
+  claim (result == 0) == holds_digits(word)
+
   (word | (word +% 0x0606_0606_0606_0606)) & 0xf0f0_f0f0_f0f0_f0f0
 }
 
 // Joins eight digits into four pairs, then two fours, and then one number. Each multiplication adds
 // a multiple of every part to the next, and what leaves the top isn't wanted.
 inline fn word_value(word: u64) -> u64 {
+  claim if holds_digits(word) { result == word_number(word) and result < ten_to_the_8 }
+
   pairs = ((word *% (1 + (10 << 8))) >> 8) & 0x00ff_00ff_00ff_00ff
   fours = ((pairs *% (1 + (100 << 16))) >> 16) & 0x0000_ffff_0000_ffff
   (fours *% (1 + (10_000 << 32))) >> 32

@@ -260,6 +260,11 @@ pub fn I256.rem(self, divisor: I256) -> I256 fails DivisionByZero {
 // Reads an optional + or -, and then one or more ASCII digits. Like `to_int`, it allows leading
 // zeros, and no spaces or separators.
 pub fn I256.parse(text: Str) -> I256 fails NotANumber | Overflow {
+  claim (fails NotANumber) == (parsed_int(text) is none)
+  claim (fails Overflow) == (parsed_int(text) is some(n) and not fits(n))
+  claim if succeeds { parsed_int(text) == some(result.value()) }
+  claim never panics
+  claim terminates
   claim never allocates
 
   is_negative = text.starts_with("-")
@@ -280,6 +285,10 @@ pub fn I256.parse(text: Str) -> I256 fails NotANumber | Overflow {
 // Formats such as JSON write the number as a decimal string, which no reader will round.
 pub I256 is Shown, FromText {
   fn read(text: Str) -> I256? {
+    claim (result is not none) == (parsed_int(text) is some(n) and fits(n))
+    claim if result is some(number) { parsed_int(text) == some(number.value()) }
+    claim never panics
+
     I256.parse(text) catch _ { none }
   }
 
