@@ -3,6 +3,7 @@
 // A word is eight digits in a u64, with the first in its lowest byte, so that a few multiplications
 // convert all eight at once.
 import ./division
+import ./limbs { raised }
 import ./u256 { Length, U256 }
 
 part proofs/decimal_digits
@@ -20,6 +21,15 @@ const max_size = 80
 
 pub spec fn are_digits(bytes: [u8]) -> Bool {
   every byte in bytes { '0' <= byte <= '9' }
+}
+
+spec fn are_zeros(bytes: [u8]) -> Bool {
+  every byte in bytes { byte == '0' }
+}
+
+// Whether the bytes are all digits, and stand for this number. They may start with zeros.
+spec fn spells(bytes: [u8], n: Int) -> Bool {
+  are_digits(bytes) and value_of_digits(bytes, 10) == n
 }
 
 // These are for a word whose bytes are 0 to 9, and not ASCII.
@@ -43,36 +53,85 @@ spec fn pair_at(word: u64, at: Int) -> Int {
 
 // Returns the number's digits with no leading zeros, after a minus sign if that's asked for.
 pub inline fn write(number: U256, is_negative: Bool) -> Text {
+  claim result == if is_negative { "-" + decimal(number.value()) } else { decimal(number.value()) }
+  claim never panics
+  claim terminates
+
   if (number.limb1 | number.limb2 | number.limb3) == 0 {
     return if is_negative { "-{number.limb0}" } else { "{number.limb0}" }
   }
 
   var digits = [u8(0); max_size]
+  write_padded(edit digits, number)
+  start = count_leading_zeros(digits)
+  proof zeros_can_be_dropped(digits, start)
+  proof sign_has_room(number.value())
+  digits[start - 1] = '-'
+  prove digits[start..] == decimal(number.value())
+  digits[start - Int(is_negative)..].utf8() else panic("digits are ASCII")
+}
+
+// Fills the array with the number's digits, after as many zeros as that takes.
+inline fn write_padded(edit digits: [u8; max_size], number: U256) {
+  claim spells(digits, number.value())
+
   above_24 = write_lowest_24(edit digits[56..], number, 3)
   above_48 = write_lowest_24(edit digits[32..56], above_24, 2)
   above_72 = write_lowest_24(edit digits[8..32], above_48, 1)
   digits.store_le64(0, spell(above_72.limb0))
+  proof word_matches_bytes(digits, 0)
+  proof digits_join(digits, 0, 8, 32)
+  proof digits_join(digits, 0, 32, 56)
+  proof digits_join(digits, 0, 56, 80)
+}
 
-  // The number isn't zero, so one of the words has another digit.
+// The number isn't zero, so one of the words has another digit.
+inline fn count_leading_zeros(digits: [u8; max_size]) -> Int {
+  proved require value_of_digits(digits, 10) > 0
+  claim 0 <= result < max_size and digits[result] != '0'
+  claim are_zeros(digits[..result])
+
   var start = 0
-  while digits.load_le64(start) == zeros_in_ascii { start += 8 }
-  start += (digits.load_le64(start) ^ zeros_in_ascii).trailing_zeros() / 8
-  digits[start - 1] = '-'
-  digits[start - Int(is_negative)..].utf8() else panic("digits are ASCII")
+  while digits.load_le64(start) == zeros_in_ascii {
+    invariant 0 <= start <= max_size - 8 and start % 8 == 0 and are_zeros(digits[..start])
+    decreases max_size - start
+
+    proof loaded_word_has_bytes(digits, start)
+    start += 8
+    prove are_zeros(digits[..start])
+    proof zeros_are_zero(digits[..start])
+  }
+
+  proof loaded_word_has_bytes(digits, start)
+  proof trailing_zeros_find_digit(digits.load_le64(start))
+  start + (digits.load_le64(start) ^ zeros_in_ascii).trailing_zeros() / 8
 }
 
 // Writes the number's last 24 digits, and returns what's above them, which has to fit in `length`
 // limbs. Dividing by 10^24 is a shift by 24 bits and a division by 5^24, which is only one limb.
 inline fn write_lowest_24(edit out: [u8], number: U256, length: Length) -> U256 {
+  proved require out.size == 24 and number.value() < raised(pow10(24), length)
+  claim spells(out, number.value() - result.value() * pow10(24))
+
   (above, left) = division.divide_short(number.shifted_right(24), five_to_the_24, length)
 
   // The 24 digits are left * 2^24 + low, which are divided by 10^16 in the same way.
   low = number.limb0 & 0xff_ffff
   shifted = (left << 8) | (low >> 16)
   last_16 = ((shifted % five_to_the_16) << 16) | (low & 0xffff)
+  prove number.value() == ((number.value() >> 24) << 24) + low
+  prove five_to_the_24 << 24 == pow10(24)
+  prove number.value() == above.value() * pow10(24) + (left << 24) + low
+  prove (left << 24) + low == shifted / five_to_the_16 * ten_to_the_16 + last_16
+  prove last_16 < ten_to_the_16 and shifted / five_to_the_16 < ten_to_the_8
   out.store_le64(0, spell(shifted / five_to_the_16))
   out.store_le64(8, spell(last_16 / ten_to_the_8))
   out.store_le64(16, spell(last_16 % ten_to_the_8))
+  proof word_matches_bytes(out, 0)
+  proof word_matches_bytes(out, 8)
+  proof word_matches_bytes(out, 16)
+  proof digits_join(out, 0, 8, 16)
+  proof digits_join(out, 0, 16, 24)
   above
 }
 
@@ -80,10 +139,52 @@ inline fn write_lowest_24(edit out: [u8], number: U256, length: Length) -> U256 
 // eight digits. A multiplication and a shift divide all the parts at once.
 inline fn spell(n: u64) -> u64 {
   require n < ten_to_the_8
+  claim holds_digits(result ^ zeros_in_ascii) and word_number(result ^ zeros_in_ascii) == n
 
   fours = split(n, n / 10_000, 10_000, 32)
-  pairs = split(fours, ((fours *% 10_486) >> 20) & 0x0000_007f_0000_007f, 100, 16)
-  split(pairs, ((pairs *% 103) >> 10) & 0x000f_000f_000f_000f, 10, 8) | zeros_in_ascii
+  prove fours == n / 10_000 + ((n % 10_000) << 32)
+  prove part_of(fours, 0, 32) == n / 10_000 and part_of(fours, 1, 32) == n % 10_000
+  word = split_pairs(split_fours(fours))
+  prove holds_digits(word) and word_number(word) == n
+  proof ascii_is_added(word)
+  word | zeros_in_ascii
+}
+
+// One of a word's parts of `width` bits, counting from the lowest.
+spec fn part_of(word: u64, at: Int, width: Int) -> Int {
+  require 0 <= at < 8, 0 < width <= 32, at * width < 64
+
+  (word >> (at * width)) % (1 << width)
+}
+
+inline fn split_fours(fours: u64) -> u64 {
+  spec first = part_of(fours, 0, 32)
+  spec second = part_of(fours, 1, 32)
+
+  proved require first < 10_000 and second < 10_000
+  claim part_of(result, 0, 16) == first / 100 and part_of(result, 1, 16) == first % 100
+  claim part_of(result, 2, 16) == second / 100 and part_of(result, 3, 16) == second % 100
+
+  hundreds = ((fours *% 10_486) >> 20) & 0x0000_007f_0000_007f
+  prove hundreds == ((first * 10_486) >> 20) + (((second * 10_486) >> 20) << 32)
+  prove (first * 10_486) >> 20 == first / 100 and (second * 10_486) >> 20 == second / 100
+  split(fours, hundreds, 100, 16)
+}
+
+inline fn split_pairs(pairs: u64) -> u64 {
+  proved require every k in 0..4 { part_of(pairs, k, 16) < 100 }
+  claim holds_digits(result)
+  claim every k in 0..4 { pair_at(result, 2 * k) == part_of(pairs, k, 16) }
+
+  tens = ((pairs *% 103) >> 10) & 0x000f_000f_000f_000f
+  spec (a, b) = (part_of(pairs, 0, 16), part_of(pairs, 1, 16))
+  spec (c, d) = (part_of(pairs, 2, 16), part_of(pairs, 3, 16))
+  prove pairs == of_quarters(a, b, c, d)
+  proof tens_are_found(a, b, c, d)
+  word = split(pairs, tens, 10, 8)
+  prove word == of_quarters(pair_word(a), pair_word(b), pair_word(c), pair_word(d))
+  proof pairs_are_placed(word, a, b, c, d)
+  word
 }
 
 // Replaces each part with its quotient, and its remainder `width` bits above that. This is

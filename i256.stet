@@ -294,7 +294,9 @@ pub I256 is Shown, FromText {
 
   // Returns the number in decimal, as `"{n}"` does.
   fn text(self) -> Text {
-    tested claim result == signed_decimal(@value())
+    claim result == signed_decimal(@value())
+    claim never panics
+    claim terminates
 
     decimal_digits.write(@magnitude(), @is_negative())
   }
@@ -312,4 +314,12 @@ inline fn I256.magnitude(self) -> U256 {
 pub proof fn order_is_by_value(a: I256, b: I256) {
   claim (a < b) == (a.value() < b.value())
   claim (a == b) == (a.value() == b.value())
+}
+
+// A number that's written in decimal reads back as the same number.
+pub proof fn decimal_reads_back(n: I256) {
+  claim I256.parse(n.text()) == n
+  claim I256.read(n.text()) == n
+
+  int_reads_back(n.value(), 0)
 }

@@ -84,3 +84,90 @@ proof fn ascii_is_offset(word: u64) {
     }
   }
 }
+
+proof fn zeros_are_zero(digits: [u8]) {
+  require are_zeros(digits)
+
+  claim value_of_digits(digits, 10) == 0
+}
+
+proof fn zeros_can_be_dropped(digits: [u8], count: Int) {
+  require are_digits(digits), 0 <= count < digits.size
+  require are_zeros(digits[..count]), digits[count] != '0'
+
+  claim digits[count..] == decimal(value_of_digits(digits, 10))
+
+  digits_split(digits, count)
+  zeros_are_zero(digits[..count])
+  one_decimal(digits[count..])
+}
+
+proof fn trailing_zeros_find_digit(word: u64) {
+  require word != zeros_in_ascii
+
+  spec count = (word ^ zeros_in_ascii).trailing_zeros() / 8
+
+  claim count < 8 and byte_of(word, count) != '0'
+  claim every k in 0..8 {
+    if k < count { byte_of(word, k) == '0' }
+  }
+}
+
+proof fn sign_has_room(n: Int) {
+  require 0 <= n < 1 << 256
+
+  claim decimal(n).size < max_size
+
+  if decimal(n).size >= max_size {
+    decimal_back(n)
+    valued_on(decimal(n), 10, max_size)
+    digits_split(decimal(n)[..max_size], 1)
+    prove value_of_digits(decimal(n)[..1], 10) >= 1
+    prove pow10(79) > 1 << 256
+  }
+}
+
+proof fn ascii_is_added(word: u64) {
+  require holds_digits(word)
+
+  claim (word | zeros_in_ascii) ^ zeros_in_ascii == word by bits
+}
+
+spec fn of_quarters(a: Int, b: Int, c: Int, d: Int) -> Int { a + (b << 16) + (c << 32) + (d << 48) }
+
+// The two bytes for a number below 100.
+spec fn pair_word(n: Int) -> Int { n / 10 + ((n % 10) << 8) }
+
+proof fn tens_are_found(a: Int, b: Int, c: Int, d: Int) {
+  require 0 <= a < 100, 0 <= b < 100, 0 <= c < 100, 0 <= d < 100
+
+  claim ((u64(of_quarters(a, b, c, d)) *% 103) >> 10) & 0x000f_000f_000f_000f
+    == of_quarters(a / 10, b / 10, c / 10, d / 10)
+
+  prove u64(of_quarters(a, b, c, d)) *% 103 == of_quarters(a * 103, b * 103, c * 103, d * 103)
+
+  quarters_are_shifted(u16(a * 103), u16(b * 103), u16(c * 103), u16(d * 103))
+  prove (a * 103) >> 10 == a / 10 and (b * 103) >> 10 == b / 10
+  prove (c * 103) >> 10 == c / 10 and (d * 103) >> 10 == d / 10
+}
+
+proof fn quarters_are_shifted(a: u16, b: u16, c: u16, d: u16) {
+  require a < 1 << 14, b < 1 << 14, c < 1 << 14, d < 1 << 14
+
+  claim (u64(of_quarters(a, b, c, d)) >> 10) & 0x000f_000f_000f_000f
+    == of_quarters(a >> 10, b >> 10, c >> 10, d >> 10)
+}
+
+proof fn pairs_are_placed(word: u64, a: Int, b: Int, c: Int, d: Int) {
+  require 0 <= a < 100, 0 <= b < 100, 0 <= c < 100, 0 <= d < 100
+  require word == of_quarters(pair_word(a), pair_word(b), pair_word(c), pair_word(d))
+
+  claim holds_digits(word)
+  claim pair_at(word, 0) == a and pair_at(word, 2) == b
+  claim pair_at(word, 4) == c and pair_at(word, 6) == d
+
+  prove byte_of(word, 0) == a / 10 and byte_of(word, 1) == a % 10
+  prove byte_of(word, 2) == b / 10 and byte_of(word, 3) == b % 10
+  prove byte_of(word, 4) == c / 10 and byte_of(word, 5) == c % 10
+  prove byte_of(word, 6) == d / 10 and byte_of(word, 7) == d % 10
+}
