@@ -54,6 +54,9 @@ pub const one: I256 = I256.new(1)
 pub const min_value: I256 = I256.from_limbs([0, 0, 0, 1 << 63])
 pub const max_value: I256 = I256.from_limbs([~0, ~0, ~0, (1 << 63) - 1])
 
+claim zero.value() == 0 and one.value() == 1
+claim min_value.value() == -(1 << 255) and max_value.value() == (1 << 255) - 1
+
 // The number that this stands for, as an unbounded integer. It's for use in claims.
 pub spec fn I256.value(self) -> Int { (@limb3 << 192) + (@limb2 << 128) + (@limb1 << 64) + @limb0 }
 
@@ -63,6 +66,8 @@ pub spec fn fits(n: Int) -> Bool { -(1 << 255) <= n < 1 << 255 }
 // Converts any of Stet's integers, as in `I256(-5)`.
 pub inline fn I256.new(n: i128) -> I256 {
   claim result.value() == n
+  claim never panics
+  claim never allocates
 
   extension = Int(n >> 127)
   I256 {
@@ -86,12 +91,20 @@ pub fn I256.to_i128(self) -> i128 fails Overflow {
 // Takes the four limbs of a number in two's complement, with the lowest first.
 pub inline fn I256.from_limbs(limbs: [u64; 4]) -> I256 {
   claim result.limbs() == limbs
+  claim never panics
+  claim never allocates
 
   I256 { limb3: Int.wrap(limbs[3]), limb2: limbs[2], limb1: limbs[1], limb0: limbs[0] }
 }
 
 // Returns the four limbs of the number in two's complement, with the lowest first.
-pub inline fn I256.limbs(self) -> [u64; 4] { [@limb0, @limb1, @limb2, u64.wrap(@limb3)] }
+pub inline fn I256.limbs(self) -> [u64; 4] {
+  claim limbs.signed_value(result) == @value()
+  claim never panics
+  claim never allocates
+
+  [@limb0, @limb1, @limb2, u64.wrap(@limb3)]
+}
 
 // These two are `from_limbs` and `limbs` for the package's own arithmetic.
 internal inline fn I256.from_bits(bits: U256) -> I256 {
@@ -104,6 +117,8 @@ inline fn I256.to_bits(self) -> U256 {
 
 pub inline fn I256.is_negative(self) -> Bool {
   claim result == (@value() < 0)
+  claim never panics
+  claim never allocates
 
   @limb3 < 0
 }

@@ -7,6 +7,7 @@ pub module
 
 import ./estimate
 import ./i256 { I256, Overflow }
+import ./proofs/arithmetic { squares_keep_order }
 import ./squares
 
 // Lengths, in nanometres.
@@ -100,4 +101,47 @@ fn Position.nearer_in_full(self, first: Position, second: Position) -> Nearer {
   to_first = @squared_distance(first)
   to_second = @squared_distance(second)
   if to_first == to_second { :tie } else if to_first < to_second { :first } else { :second }
+}
+
+// The rules from here on say what a player would notice. None of them is stated in terms of
+// `exact_squared_distance`, so they'd catch a mistake in that too.
+
+// A ship never wins by being listed first.
+pub proof fn listing_order_is_ignored(from: Position, a: Position, b: Position) {
+  claim (from.nearer(a, b) is :first) == (from.nearer(b, a) is :second)
+  claim from.nearer(a, a) is :tie
+}
+
+// A ship that's no farther along any axis never loses, and it wins if it's a nanometre nearer along
+// one of them.
+pub proof fn a_nanometre_decides(from: Position, near: Position, far: Position) {
+  require is_as_near(from.x, near.x, far.x)
+  require is_as_near(from.y, near.y, far.y)
+  require is_as_near(from.z, near.z, far.z)
+
+  spec is_level = is_as_near(from.x, far.x, near.x)
+    and is_as_near(from.y, far.y, near.y)
+    and is_as_near(from.z, far.z, near.z)
+
+  claim from.nearer(near, far) == if is_level { :tie } else { :first }
+
+  squares_keep_order(from.x - near.x, from.x - far.x)
+  squares_keep_order(from.y - near.y, from.y - far.y)
+  squares_keep_order(from.z - near.z, from.z - far.z)
+}
+
+// Whether one coordinate is at least as near to `from` as another.
+pub spec fn is_as_near(from: Int, one: Int, other: Int) -> Bool {
+  (one - from).abs() <= (other - from).abs()
+}
+
+// A distance is the same both ways, and is only zero between a place and itself.
+pub proof fn only_one_place_is_at_no_distance(a: Position, b: Position) {
+  claim a.squared_distance(b) == b.squared_distance(a)
+  claim a.squared_distance(b).value() >= 0
+  claim (a.squared_distance(b) == i256.zero) == (a == b)
+
+  squares_keep_order(0, a.x - b.x)
+  squares_keep_order(0, a.y - b.y)
+  squares_keep_order(0, a.z - b.z)
 }
