@@ -67,7 +67,6 @@ pub inline fn write(number: U256, is_negative: Bool) -> Text {
   proof zeros_can_be_dropped(digits, start)
   proof sign_has_room(number.value())
   digits[start - 1] = '-'
-  prove digits[start..] == decimal(number.value())
   digits[start - Int(is_negative)..].utf8() else panic("digits are ASCII")
 }
 
@@ -96,9 +95,7 @@ inline fn count_leading_zeros(digits: [u8; max_size]) -> Int {
     invariant 0 <= start <= max_size - 8 and start % 8 == 0 and are_zeros(digits[..start])
     decreases max_size - start
 
-    proof loaded_word_has_bytes(digits, start)
     start += 8
-    prove are_zeros(digits[..start])
     proof zeros_are_zero(digits[..start])
   }
 
@@ -120,10 +117,8 @@ inline fn write_lowest_24(edit out: [u8], number: U256, length: Length) -> U256 
   shifted = (left << 8) | (low >> 16)
   last_16 = ((shifted % five_to_the_16) << 16) | (low & 0xffff)
   prove number.value() == ((number.value() >> 24) << 24) + low
-  prove five_to_the_24 << 24 == pow10(24)
   prove number.value() == above.value() * pow10(24) + (left << 24) + low
   prove (left << 24) + low == shifted / five_to_the_16 * ten_to_the_16 + last_16
-  prove last_16 < ten_to_the_16 and shifted / five_to_the_16 < ten_to_the_8
   out.store_le64(0, spell(shifted / five_to_the_16))
   out.store_le64(8, spell(last_16 / ten_to_the_8))
   out.store_le64(16, spell(last_16 % ten_to_the_8))
@@ -142,10 +137,8 @@ inline fn spell(n: u64) -> u64 {
   claim holds_digits(result ^ zeros_in_ascii) and word_number(result ^ zeros_in_ascii) == n
 
   fours = split(n, n / 10_000, 10_000, 32)
-  prove fours == n / 10_000 + ((n % 10_000) << 32)
   prove part_of(fours, 0, 32) == n / 10_000 and part_of(fours, 1, 32) == n % 10_000
   word = split_pairs(split_fours(fours))
-  prove holds_digits(word) and word_number(word) == n
   proof ascii_is_added(word)
   word | zeros_in_ascii
 }
@@ -182,7 +175,6 @@ inline fn split_pairs(pairs: u64) -> u64 {
   prove pairs == of_quarters(a, b, c, d)
   proof tens_are_found(a, b, c, d)
   word = split(pairs, tens, 10, 8)
-  prove word == of_quarters(pair_word(a), pair_word(b), pair_word(c), pair_word(d))
   proof pairs_are_placed(word, a, b, c, d)
   word
 }
@@ -205,7 +197,6 @@ pub inline fn read(digits: [u8]) -> Reading {
   claim never panics
 
   if digits.size < 16 {
-    proof if are_digits(digits) { short_digits_fit(digits) }
     return :number(U256 { limb0: digits.parse_digits_u64(10) else return :malformed })
   }
 

@@ -181,6 +181,7 @@ inline fn Divisor.settle(self, first: Attempt) -> (u64, U256) {
 
   var last = first
   while last.sign != 0 {
+    // A correction keeps guess * divisor + what's left, which is the number being divided.
     invariant @can_settle(last) and @dividend(last) == @dividend(first)
     decreases last.guess
 

@@ -33,6 +33,7 @@ pub inline fn lead(from: Position, first: Position, second: Position) -> Int {
 
   claim if is_decisive(result) { exact != 0 and (exact < 0) == (result < 0) }
 
+  // Each axis is a difference of two squares.
   prove exact
     == exact_term(from.x, first.x, second.x)
       + exact_term(from.y, first.y, second.y)
@@ -111,6 +112,5 @@ proof fn error_within_cell(a: Int, b: Int, cut_a: Int, cut_b: Int) {
   claim (cut_a * cut_b).abs() <= 1 << 125
 
   product_is_within(a, b - (cut_b << 65), 1 << 64, 1 << 65)
-  product_is_within(a - 2 * cut_a, cut_b, 1, 1 << 62)
   product_is_within(cut_a, cut_b, 1 << 63, 1 << 62)
 }

@@ -217,8 +217,6 @@ pub fn I256.div_rem(self, divisor: I256) -> Division fails Overflow | DivisionBy
   claim terminates
   claim never allocates
 
-  proof if divisor.value() != 0 { division.parts_give_dividend(@value(), divisor.value()) }
-
   // A distance is never negative, so that case gets shorter code of its own.
   if @is_negative() { return @div_rem_if_negative(divisor) }
   (quotient, remainder) = division.divide(@to_bits(), divisor.magnitude())
@@ -335,6 +333,4 @@ pub proof fn order_is_by_value(a: I256, b: I256) {
 pub proof fn decimal_reads_back(n: I256) {
   claim I256.parse(n.text()) == n
   claim I256.read(n.text()) == n
-
-  int_reads_back(n.value(), 0)
 }

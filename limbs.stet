@@ -101,17 +101,12 @@ inline fn mul<n>(a: [u64; n], b: [u64; n]) -> ([u64; n], [u64; n]) {
 
       (high[j - 1], carry) = mul_add(a[i], b[j], high[j], carry)
       prove low[i] + (lowest_value(high, j) << 64) + raised(carry, j + 1)
-          == a[i] * lowest_value(b, j + 1) + lowest_value(before, j + 1) by {
-        cases j
-      }
+        == a[i] * lowest_value(b, j + 1) + lowest_value(before, j + 1)
     }
 
     high[n - 1] = carry
     prove low[i] + (value(high) << 64) == a[i] * value(b) + value(before)
-    prove lowest_value(low, i + 1) + raised(value(high), i + 1)
-        == lowest_value(a, i + 1) * value(b) by {
-      cases i
-    }
+    prove lowest_value(low, i + 1) + raised(value(high), i + 1) == lowest_value(a, i + 1) * value(b)
   }
 
   (low, high)
@@ -130,6 +125,7 @@ pub inline fn signed_mul<n>(a: [u64; n], b: [u64; n]) -> ([u64; n], [u64; n]) {
   (low, sub(high, excess).0)
 }
 
+// How the unsigned product differs from the signed one, which always fits in twice the limbs.
 proof fn signs_change_product<n>(a: [u64; n], b: [u64; n]) {
   require n > 0
 
@@ -139,9 +135,7 @@ proof fn signs_change_product<n>(a: [u64; n], b: [u64; n]) {
   spec b_excess = if signed_value(b) < 0 { value(a) } else { 0 }
   spec overlap = if signed_value(a) < 0 and signed_value(b) < 0 { whole } else { 0 }
 
-  claim value(a) * value(b) == exact + ((a_excess + b_excess - overlap) << (64 * n)) by {
-    cases signed_value(a) < 0, signed_value(b) < 0
-  }
+  claim value(a) * value(b) == exact + ((a_excess + b_excess - overlap) << (64 * n))
 
   claim exact.abs() <= 1 << (128 * n - 2) by {
     product_is_within(signed_value(a), signed_value(b), whole / 2, whole / 2)

@@ -82,7 +82,7 @@ pub inline fn U256.with_lowest(self, limb: u64) -> U256 {
 
 pub inline fn U256.shifted_right(self, count: Int) -> U256 {
   require 0 < count < 64
-  claim result.value() == @value() >> count by { cases count }
+  claim result.value() == @value() >> count
 
   U256 {
     limb0: (@limb0 >> count) | (@limb1 <<% (64 - count)),

@@ -5,17 +5,10 @@ pub proof fn product_is_within(a: Int, b: Int, most_a: Int, most_b: Int) {
 
   claim (a * b).abs() <= most_a * most_b
   claim if a == b { a * b >= 0 }
-
-  product_grows(a.abs(), b.abs(), most_a, most_b)
-  cases a < 0, b < 0
 }
 
 pub proof fn squares_keep_order(a: Int, b: Int) {
   require a.abs() <= b.abs()
 
   claim if a.abs() == b.abs() { a * a == b * b } else { a * a < b * b }
-
-  scaling_keeps_order(a.abs(), b.abs(), a.abs())
-  scaling_keeps_order(a.abs(), b.abs(), b.abs())
-  cases a < 0, b < 0
 }

@@ -21,8 +21,6 @@ proof fn digits_join(bytes: [u8], from: Int, middle: Int, to: Int) {
   claim value_of_digits(bytes[from..to], 10)
     == value_of_digits(bytes[from..middle], 10) * pow10(to - middle)
       + value_of_digits(bytes[middle..to], 10)
-
-  digits_split(bytes[from..to], middle - from)
 }
 
 proof fn digits_are_below_power(digits: [u8]) {
@@ -31,15 +29,7 @@ proof fn digits_are_below_power(digits: [u8]) {
   claim value_of_digits(digits, 10) < pow10(digits.size)
 }
 
-proof fn short_digits_fit(digits: [u8]) {
-  require are_digits(digits), digits.size < 16
-
-  claim value_of_digits(digits, 10) < 1 << 64
-
-  digits_are_below_power(digits)
-  pow10_of_sum(digits.size, 16 - digits.size)
-}
-
+// Dividing the first 16 digits by a power of ten leaves just the first `size` of them.
 proof fn first_group_is_quotient(digits: [u8], size: Int) {
   require 1 <= size <= 16 <= digits.size, are_digits(digits[..16])
 
@@ -47,27 +37,18 @@ proof fn first_group_is_quotient(digits: [u8], size: Int) {
   claim value_of_digits(digits[..16], 10) / powers_of_ten[16 - size]
     == value_of_digits(digits[..size], 10)
 
-  prove powers_of_ten[16 - size] == pow10(16 - size) by { cases size }
-
   digits_join(digits, 0, size, 16)
   digits_are_below_power(digits[size..16])
-  division_is_unique(
-    value_of_digits(digits[..16], 10),
-    pow10(16 - size),
-    value_of_digits(digits[..size], 10),
-    value_of_digits(digits[size..16], 10),
-  )
 }
 
+// A word that is loaded from eight bytes stands for the same number as they do.
 proof fn word_matches_bytes(bytes: [u8], at: Int) {
   require 0 <= at <= bytes.size - 8
 
   spec word = bytes.load_le64(at) ^ zeros_in_ascii
 
   claim holds_digits(word) == are_digits(bytes[at..at + 8])
-  claim if holds_digits(word) { word_number(word) == value_of_digits(bytes[at..at + 8], 10) } by {
-    unfold value_of_digits(bytes[at..at + 8], 10) 9
-  }
+  claim if holds_digits(word) { word_number(word) == value_of_digits(bytes[at..at + 8], 10) }
 
   loaded_word_has_bytes(bytes, at)
   ascii_is_offset(bytes.load_le64(at))
@@ -102,6 +83,7 @@ proof fn zeros_can_be_dropped(digits: [u8], count: Int) {
   one_decimal(digits[count..])
 }
 
+// The lowest bit that differs from a word of zeros is in the first digit that isn't a zero.
 proof fn trailing_zeros_find_digit(word: u64) {
   require word != zeros_in_ascii
 
@@ -119,11 +101,8 @@ proof fn sign_has_room(n: Int) {
   claim decimal(n).size < max_size
 
   if decimal(n).size >= max_size {
-    decimal_back(n)
     valued_on(decimal(n), 10, max_size)
     digits_split(decimal(n)[..max_size], 1)
-    prove value_of_digits(decimal(n)[..1], 10) >= 1
-    prove pow10(79) > 1 << 256
   }
 }
 
@@ -133,29 +112,18 @@ proof fn ascii_is_added(word: u64) {
   claim (word | zeros_in_ascii) ^ zeros_in_ascii == word by bits
 }
 
+// The word that has these four parts of 16 bits, with the lowest first.
 spec fn of_quarters(a: Int, b: Int, c: Int, d: Int) -> Int { a + (b << 16) + (c << 32) + (d << 48) }
 
 // The two bytes for a number below 100.
 spec fn pair_word(n: Int) -> Int { n / 10 + ((n % 10) << 8) }
 
+// Below 100, multiplying by 103/1024 divides by ten, and no part spills into the next.
 proof fn tens_are_found(a: Int, b: Int, c: Int, d: Int) {
   require 0 <= a < 100, 0 <= b < 100, 0 <= c < 100, 0 <= d < 100
 
   claim ((u64(of_quarters(a, b, c, d)) *% 103) >> 10) & 0x000f_000f_000f_000f
     == of_quarters(a / 10, b / 10, c / 10, d / 10)
-
-  prove u64(of_quarters(a, b, c, d)) *% 103 == of_quarters(a * 103, b * 103, c * 103, d * 103)
-
-  quarters_are_shifted(u16(a * 103), u16(b * 103), u16(c * 103), u16(d * 103))
-  prove (a * 103) >> 10 == a / 10 and (b * 103) >> 10 == b / 10
-  prove (c * 103) >> 10 == c / 10 and (d * 103) >> 10 == d / 10
-}
-
-proof fn quarters_are_shifted(a: u16, b: u16, c: u16, d: u16) {
-  require a < 1 << 14, b < 1 << 14, c < 1 << 14, d < 1 << 14
-
-  claim (u64(of_quarters(a, b, c, d)) >> 10) & 0x000f_000f_000f_000f
-    == of_quarters(a >> 10, b >> 10, c >> 10, d >> 10)
 }
 
 proof fn pairs_are_placed(word: u64, a: Int, b: Int, c: Int, d: Int) {
@@ -165,9 +133,4 @@ proof fn pairs_are_placed(word: u64, a: Int, b: Int, c: Int, d: Int) {
   claim holds_digits(word)
   claim pair_at(word, 0) == a and pair_at(word, 2) == b
   claim pair_at(word, 4) == c and pair_at(word, 6) == d
-
-  prove byte_of(word, 0) == a / 10 and byte_of(word, 1) == a % 10
-  prove byte_of(word, 2) == b / 10 and byte_of(word, 3) == b % 10
-  prove byte_of(word, 4) == c / 10 and byte_of(word, 5) == c % 10
-  prove byte_of(word, 6) == d / 10 and byte_of(word, 7) == d % 10
 }

@@ -9,16 +9,15 @@ proof fn leading_zeros_normalise(limb: u64) {
   claim shift < 64 and top_bits(limb, shift) == 0 and limb <<% shift >= 1 << 63
 }
 
+// A shift loses nothing but the limb's top bits, and leaves room for those of the limb below.
 proof fn limb_shift_is_exact(limb: u64, below: u64, shift: Shift) {
-  claim (limb <<% shift) + (top_bits(limb, shift) << 64) == limb << shift by { cases shift }
-  claim (limb <<% shift) + (1 << shift) <= 1 << 64 by { cases shift }
-  claim (limb <<% shift) | top_bits(below, shift) == (limb <<% shift) + top_bits(below, shift) by {
-    cases shift
-  }
-
-  claim top_bits(limb, shift) < 1 << shift by { cases shift }
+  claim (limb <<% shift) + (top_bits(limb, shift) << 64) == limb << shift
+  claim (limb <<% shift) + (1 << shift) <= 1 << 64
+  claim (limb <<% shift) | top_bits(below, shift) == (limb <<% shift) + top_bits(below, shift)
+  claim top_bits(limb, shift) < 1 << shift
 }
 
+// The two limbs that `first_step` divides are the top of the whole number after its shift.
 proof fn shifted_limbs_lead(number: U256, length: Length, shift: Shift) {
   require length >= 2, number.value() < raised(1, length)
 
@@ -38,6 +37,7 @@ proof fn shifted_limbs_lead(number: U256, length: Length, shift: Shift) {
   cases length
 }
 
+// So are those of `next_step`, whose number is a limb longer but too small to be shifted out of it.
 proof fn Divisor.longer_part_leads(self, part: U256) {
   require @length < 4, part.value() < @number.value() << 64
 
@@ -57,6 +57,7 @@ proof fn Divisor.longer_part_leads(self, part: U256) {
   cases @length
 }
 
+// The guess is the leading limbs' quotient, or else a smaller one that's known not to be too small.
 proof fn Divisor.guess_is_close(self, part: Int, top: Int, guess: u64) {
   require part >= 0, leads(top, part << @shift, @length)
   require guess * @leading <= top
@@ -65,9 +66,10 @@ proof fn Divisor.guess_is_close(self, part: Int, top: Int, guess: u64) {
   claim @is_close(part - guess * @number.value())
 
   guess_bounds(part, @number.value(), top, @leading, guess, 1 << @shift, raised(1, @length - 1))
-  cases @length
 }
 
+// These are Knuth's Theorems A and B. `scale` is the power of two that normalises the divisor, and
+// `unit` is what 1 is worth in its top limb.
 proof fn guess_bounds(
   part: Int,
   divisor: Int,
@@ -86,19 +88,9 @@ proof fn guess_bounds(
 
   claim if top < (guess + 1) * leading { part < (guess + 1) * divisor } by {
     mul_monotonic(top + 1, (guess + 1) * leading, unit)
-    mul_monotonic(leading * unit, divisor * scale, guess + 1)
-    scaling_keeps_order(part, (guess + 1) * divisor, scale)
   }
 
-  claim excess <= unit << 64 and excess <= 2 * divisor by {
-    mul_monotonic(guess * leading, top, unit)
-    mul_monotonic(divisor * scale, (leading + 1) * unit, guess)
-    mul_monotonic(guess, 1 << 64, unit)
-    prove excess * scale <= unit << 64
-    scaling_keeps_order(0, excess, scale - 1)
-    mul_monotonic(1 << 63, leading, unit)
-    scaling_keeps_order(excess, 2 * divisor, scale)
-  }
+  claim excess <= unit << 64 and excess <= 2 * divisor by { prove excess * scale <= unit << 64 }
 }
 
 // Dividing two numbers' magnitudes gives the magnitudes of their quotient and remainder.
@@ -108,16 +100,4 @@ pub proof fn signs_follow(a: Int, b: Int, quotient: Int, remainder: Int) {
   claim a / b == if (a < 0) == (b < 0) { quotient } else { -quotient }
   claim a % b == if a < 0 { -remainder } else { remainder }
   claim quotient <= a.abs() and (b.abs() == 1 or 2 * quotient <= a.abs())
-
-  division_is_unique(a.abs(), b.abs(), quotient, remainder)
-  scaling_keeps_order(1, b.abs(), quotient)
-  cases a < 0, b < 0
-}
-
-pub proof fn parts_give_dividend(a: Int, b: Int) {
-  require b != 0
-
-  claim a / b * b + a % b == a
-  claim (a % b).abs() < b.abs()
-  claim a % b * a >= 0
 }
