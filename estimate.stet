@@ -33,6 +33,10 @@ pub inline fn lead(from: Position, first: Position, second: Position) -> Int {
 
   claim if is_decisive(result) { exact != 0 and (exact < 0) == (result < 0) }
 
+  // An estimate that never decided would be right too, but slow.
+  claim if exact.abs() > 9 << 192 { is_decisive(result) }
+  claim if share_a_cell(first, second) and exact.abs() > 9 << 130 { is_decisive(result) }
+
   // Each axis is a difference of two squares.
   prove exact
     == exact_term(from.x, first.x, second.x)
