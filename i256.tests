@@ -219,6 +219,20 @@ test "JSON holds a number as a decimal string" {
   expect json.try_decode<I256>(`"4.2"`) is none
 }
 
+// The claims stop at `text` and `read`. This covers the code that calls them.
+test "any number goes through JSON and interpolation unchanged" (seed: u64) {
+  var rng = random.new(seed)
+  n = any_number(edit rng)
+  expect "{n}" == n.text()
+  expect json.encode(n) == "\"{n.bits().decimal()}\""
+  expect json.decode<I256>(json.encode(n)) == n
+}
+
+test "JSON that's out of range is refused" {
+  expect json.try_decode<I256>("\"{max_value}0\"") is none
+  expect json.try_decode<I256>("\"{min_value}0\"") is none
+}
+
 test "each failure says what went wrong" {
   expect "{Overflow {}}" == "the number is out of range"
   expect "{DivisionByZero {}}" == "division by zero"
