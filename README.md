@@ -71,18 +71,23 @@ bench/main.stet times ten million comparisons and a million divisions, which tak
     stet build bench/game.stet -o tmp/game && tmp/game
 
 ## What's proved, and what's only tested
-These are proved for every input:
-- Addition, subtraction, negation, `abs` and conversion to and from i128 give the exact answer if it fits, and fail if it doesn't.
-- `==` and `<` compare I256s by their values.
+These are proved for every input, of the tuned code itself, against unbounded integers:
+- `add`, `sub`, `mul`, `neg`, `abs` and conversion to and from i128 give the exact answer if it fits, and fail if it doesn't. `product` and `mul_wide` are always exact.
+- `==` and `<` compare I256s by their values, and `limbs` and `from_limbs` are in two's complement.
+- `div_rem`, `div` and `rem` give the exact quotient, rounded toward zero, and its remainder. Quotient times divisor plus remainder gives back the dividend, and the remainder is smaller in magnitude than the divisor.
 - A division fails with `DivisionByZero` exactly when the divisor is zero. `div` and `div_rem` fail with `Overflow` exactly when the quotient doesn't fit.
+- `parse` returns the number that its text spells. It fails with `NotANumber` exactly when the text isn't an optional sign and digits, and with `Overflow` exactly when it is and the number doesn't fit.
+- A number's text is its decimal digits with no leading zeros, after a minus sign if it's negative, and it reads back as the same number.
 - A position is made or moved exactly as asked, and is refused just when it would be out of range.
-- Arithmetic, parsing and distance comparisons allocate nothing. Printing a number does allocate its text.
-- Adding, subtracting, multiplying, and making or moving a position never panic.
+- `squared_distance` is exact. `nearer` names the nearer ship, and says `:tie` just when the distances are equal, whether or not the estimate decided. The order in which the ships are listed never decides it, and a ship that's a nanometre nearer along one axis, and no farther along the others, always wins.
+- None of the calls in the tables above panics, and nor does writing a number. Division and decimal conversion always finish. A build still keeps a few checks at run time, which no input can trip.
 
-These are only tested, against arithmetic that works one bit at a time (bit_model.tests) and the package's plain code from before it was tuned (plain*.tests), on generated numbers and on edge cases:
-- The values of products, and when `mul` overflows.
-- The values of quotients and remainders. Quotient times divisor plus remainder gives back the dividend, and the remainder is smaller in magnitude than the divisor.
-- Decimal conversion, in both directions.
-- Squared distances, and which ship is nearer. That includes the bound on the estimate's error.
+The compiler also checks that arithmetic, parsing and distance comparisons allocate nothing. Printing a number does allocate its text.
 
-Division, decimal conversion and distances keep a few checks at run time, which only a bug in the package could trip, and which would then panic. test/full_size.sh checks bench/main.stet's totals, and that it finishes in five seconds. test/game_load.sh checks the game's totals.
+The proofs are about the source. They rely on the compiler and on the standard library's own claims, and they assume that memory doesn't run out. Your program's first `stet prove` or release checks a few of them again, which takes about ten seconds.
+
+These are only tested:
+- That answers agree with arithmetic that works one bit at a time (bit_model.tests), and with the package's plain code from before it was tuned (plain*.tests), on generated numbers and on edge cases. These tests are a second opinion on the claims.
+- That JSON and `"{n}"` use a number's text, and the wording of the failures.
+- The lengths of `metre`, `kilometre` and `light_year`.
+- Speed, and optimized builds. test/full_size.sh checks bench/main.stet's totals, and that it finishes in five seconds. test/game_load.sh and test/unusual_load.sh check the other benchmarks' totals, but not their times.
