@@ -207,6 +207,8 @@ pub inline fn read(digits: [u8]) -> Reading {
   var number = U256 { limb0: first / powers_of_ten[16 - first_size] }, lost = u64(0)
   for at in first_size..digits.size by 16 {
     invariant (digits.size - at) % 16 == 0
+
+    // It's all digits so far, and `number` is their value unless that has overflowed.
     invariant are_digits(digits[..at])
     invariant if lost == 0 {
       number.value() == value_of_digits(digits[..at], 10)

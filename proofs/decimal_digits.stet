@@ -50,7 +50,6 @@ proof fn word_matches_bytes(bytes: [u8], at: Int) {
   claim holds_digits(word) == are_digits(bytes[at..at + 8])
   claim if holds_digits(word) { word_number(word) == value_of_digits(bytes[at..at + 8], 10) }
 
-  loaded_word_has_bytes(bytes, at)
   ascii_is_offset(bytes.load_le64(at))
 }
 
