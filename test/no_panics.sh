@@ -1,6 +1,6 @@
 #!/bin/sh
-# Releases a game that imports the package and says `must not panic`. An importer proves that for
-# itself, so it can fail even though the package's own `never panics` claims are proved.
+# Releases a game that makes every public call, and says `must not panic` and `must terminate`. An
+# importer proves those for itself, so it can fail even though the package's own claims are proved.
 set -e
 
 package=$PWD
@@ -13,25 +13,60 @@ stet add "$package" game/nanospace
 
 cat > src/main.stet <<'END'
 must not panic
+must terminate
 
 import game/nanospace { Position }
 import game/nanospace/i256 { I256 }
+
+fn add(a: I256, b: I256) -> Text { "{a.add(b)} {a.sub(b)} {a.neg()} {a.abs()} {a.is_negative()}" }
+
+fn multiply(a: I256, b: I256) -> Text { "{a.mul(b)} {a.mul_wide(b).high}" }
+
+fn divide(a: I256, b: I256) -> Text { "{a.div(b)} {a.rem(b)} {a.div_rem(b).quotient}" }
+
+fn widen(m: i128, n: i128) -> Text { "{I256.new(m)} {i256.product(m, n)}" }
+
+fn convert(a: I256, text: Str) -> Text {
+  "{I256.from_limbs(a.limbs()).text()} {I256.parse(text)} {I256.read(text) == a}"
+}
+
+fn measure(a: Position, b: Position) -> Text { "{a.squared_distance(b)}" }
 
 fn decide(from: Position, a: Position, b: Position) -> Text { "{from.nearer(a, b)}" }
 
 // The numbers come from outside, so the proofs have to cover any input.
 fn main() {
-  [first, second] = Env.args().map(arg => I256.parse("{arg}")) else return
-  Console.print("{first.div(second)}")
+  args = Env.args().map(arg => "{arg}")
+  [a, b] = args.map(arg => I256.parse(arg)) else return
+  (m, n) = (a.to_i128(), b.to_i128())
+  from = Position.new(m, n, m)
 
-  (m, n) = (first.to_i128(), second.to_i128())
-  Console.print(decide(Position(m, n, m), Position(n, m, n), Position(m, m, n)))
+  Console.print(add(a, b))
+  Console.print(multiply(a, b))
+  Console.print(divide(a, b))
+  Console.print(widen(m, n))
+  for arg in args { Console.print(convert(a, arg)) }
+  Console.print(measure(from, from.moved_by(n, m, n)))
+  Console.print(decide(from, Position.new(n, m, n), Position.new(m, m, n)))
 }
 END
+
+# A function that's added to a public module has to be called above.
+for module in $(grep -l '^pub module' "$package"/*.stet); do
+  for name in $(sed -nE 's/^pub (inline )?fn ([A-Za-z0-9]+\.)?([a-z0-9_]+).*/\3/p' "$module"); do
+    grep -qF ".$name(" src/main.stet || { echo "the game doesn't call $name"; exit 1; }
+  done
+done
 
 stet release
 out/main -7 2 > output
 diff - output <<END
--3
+-5 -9 7 7 true
+-14 -1
+-3 -1 -3
+-7 -14
+-7 -7 true
+-7 2 false
+57
 second
 END
