@@ -43,7 +43,7 @@ spec fn Divisor.is_close(self, left: Int) -> Bool {
 }
 
 spec fn Divisor.can_settle(self, attempt: Attempt) -> Bool {
-  (attempt.sign == 0 or attempt.sign == u64.max_value())
+  (attempt.sign == 0 or attempt.sign == (1 << 64) - 1)
     and @is_close(attempt.left())
     and @dividend(attempt) >= 0
 }
@@ -104,7 +104,7 @@ pub inline fn divide_short(x: U256, divisor: u64, length: Length) -> (U256, u64)
 
 inline fn normalise(number: U256, length: Length) -> Divisor {
   require length >= 2
-  proved require number.limb(length - 1) != 0 and number.value() < raised(1, length)
+  proved require raised(1, length - 1) <= number.value() < raised(1, length)
   claim result.number == number and result.length == length
 
   shift = number.limb(length - 1).leading_zeros()

@@ -75,7 +75,7 @@ inline fn term_across_cells(from: Coordinate, first: Coordinate, second: Coordin
 // The first factor is in steps of 2 nm, so that it fits in an Int, and the second is in steps of
 // two cells, so it's at most 2^62. Each is off by less than 1.
 inline fn term_within_cell(from: Coordinate, first: Coordinate, second: Coordinate) -> Int {
-  proved require cell(first) == cell(second)
+  require cell(first) == cell(second)
   claim is_close(result, exact_term(from, first, second), 1 << 130)
   claim result.abs() <= 1 << 61
 
