@@ -30,6 +30,10 @@ pub type Position {
 
 pub const origin: Position = Position { x: 0, y: 0, z: 0 }
 
+// The other claims take the universe's size and its centre as given.
+claim max_coordinate >= 4_000_000_000_000 * light_year
+claim origin.x == 0 and origin.y == 0 and origin.z == 0
+
 // Which of two ships is nearer.
 pub type Nearer = first | second | tie
 
