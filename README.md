@@ -77,8 +77,8 @@ These are proved for every input, of the tuned code itself, against unbounded in
 - `div_rem`, `div` and `rem` give the exact quotient, rounded toward zero, and its remainder. Quotient times divisor plus remainder gives back the dividend, and the remainder is smaller in magnitude than the divisor.
 - A division fails with `DivisionByZero` exactly when the divisor is zero. `div` and `div_rem` fail with `Overflow` exactly when the quotient doesn't fit.
 - `parse` returns the number that its text spells. It fails with `NotANumber` exactly when the text isn't an optional sign and digits, and with `Overflow` exactly when it is and the number doesn't fit.
-- A number's text is its decimal digits with no leading zeros, after a minus sign if it's negative, and it reads back as the same number.
-- A position is made or moved exactly as asked, and is refused just when it would be out of range.
+- `"{n}"` is a number's decimal digits with no leading zeros, after a minus sign if it's negative. It reads back as the same number, and so does its JSON.
+- A position is made or moved exactly as asked, and is refused just when it would be out of range. The range is at least four trillion light years either side of `origin`, which is at zero.
 - `squared_distance` is exact. `nearer` names the nearer ship, and says `:tie` just when the distances are equal, whether or not the estimate decided. The order in which the ships are listed never decides it, and a ship that's a nanometre nearer along one axis, and no farther along the others, always wins.
 - None of the calls in the tables above panics, and nor does writing a number. Division and decimal conversion always finish. A build still keeps a few checks at run time, which no input can trip.
 
@@ -88,6 +88,6 @@ The proofs are about the source. They rely on the compiler and on the standard l
 
 These are only tested:
 - That answers agree with arithmetic that works one bit at a time (bit_model.tests), and with the package's plain code from before it was tuned (plain*.tests), on generated numbers and on edge cases. These tests are a second opinion on the claims.
-- That JSON and `"{n}"` use a number's text, and the wording of the failures.
+- That a number's JSON is its text in quotes, which other JSON is refused, and the wording of the failures.
 - The lengths of `metre`, `kilometre` and `light_year`.
 - Speed, and optimized builds. test/full_size.sh checks bench/main.stet's totals, and that it finishes in five seconds. test/game_load.sh and test/unusual_load.sh check the other benchmarks' totals, but not their times.

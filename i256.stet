@@ -297,9 +297,16 @@ pub fn I256.parse(text: Str) -> I256 fails NotANumber | Overflow {
 
 // Formats such as JSON write the number as a decimal string, which no reader will round.
 pub I256 is Shown, FromText {
+  // A format's proof that a number reads back goes by this, and by what `read` claims of it.
+  spec fn printed(self) -> List<u8> { signed_decimal(@value()) }
+
   fn read(text: Str) -> I256? {
     claim (result is not none) == (parsed_int(text) is some(n) and fits(n))
     claim if result is some(number) { parsed_int(text) == some(number.value()) }
+    claim every n: I256 {
+      if text.bytes == signed_decimal(n.value()) { result == n }
+    }
+
     claim never panics
 
     I256.parse(text) catch _ { none }

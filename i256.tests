@@ -219,7 +219,6 @@ test "JSON holds a number as a decimal string" {
   expect json.try_decode<I256>(`"4.2"`) is none
 }
 
-// The claims stop at `text` and `read`. This covers the code that calls them.
 test "any number goes through JSON and interpolation unchanged" (seed: u64) {
   var rng = random.new(seed)
   n = any_number(edit rng)
