@@ -116,6 +116,17 @@ test "ships on the edges of the universe get the plain version's answers" (seed:
   }
 }
 
+// If these were worked out in full, the answers would be right but slow. The claim that rules that
+// out relies on `share_a_cell`, so it would miss a mistake there.
+test "the estimate decides a clear lead at one station, from another galaxy" (seed: u64) {
+  var rng = random.new(seed)
+  station = Position(2_500_000 * light_year, light_year, -light_year)
+  ship = station.jostled(40, edit rng)
+  neighbour = ship.moved_by(40 * metre, rng.between(-999, 999), rng.between(-999, 999))
+  expect estimate.is_decisive(estimate.lead(origin, ship, neighbour))
+  expect estimate.is_decisive(estimate.lead(origin, neighbour, ship))
+}
+
 // These are the worst that a search of the universe's edges found.
 test "an estimate with the wrong sign isn't trusted" {
   (edge, cell) = (max_coordinate, i128(1) << 64)
