@@ -90,4 +90,4 @@ These are only tested:
 - That answers agree with arithmetic that works one bit at a time (bit_model.tests), and with the package's plain code from before it was tuned (plain*.tests), on generated numbers and on edge cases. These tests are a second opinion on the claims.
 - That a number's JSON is its text in quotes, which other JSON is refused, and the wording of the failures.
 - The lengths of `metre`, `kilometre` and `light_year`.
-- Speed, and optimized builds. test/full_size.sh checks bench/main.stet's totals, and that it finishes in five seconds. test/game_load.sh and test/unusual_load.sh check the other benchmarks' totals, but not their times.
+- Speed, and optimized builds. test/full_size.sh checks bench/main.stet's totals, and that it finishes in five seconds. test/game_load.sh and test/unusual_load.sh check the other benchmarks' totals, but not their times. test/edges.sh compares an optimized build's arithmetic, overflows and divisions by zero with the standard library's big integers.
