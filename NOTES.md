@@ -5,7 +5,11 @@
   own `/` does, so a remainder has the dividend's sign.
 - SPEC.md doesn't say how far out a ship may be. A coordinate goes up to 2^125 nm either side of the
   origin, about 4.5 trillion light years. That's the largest power of two for which every squared
-  distance fits in 256 bits, so a position is refused when it's made, and a comparison never is.
+  distance fits in an I256, so a position is refused when it's made, and a comparison never is.
+- SPEC.md doesn't say where the game runs. Rules 6 and 7 are taken to be about native builds. As
+  JavaScript the answers are the same, but rule 7's work takes about 28 s.
+- SPEC.md doesn't say that positions are saved or printed. A Position has no JSON or text of its own,
+  so a game writes its three coordinates, and makes it again from them.
 
 ## Rules that must always hold
 1. Every answer is the one that slow bit-by-bit arithmetic gives, even when a carry ripples through
@@ -22,5 +26,6 @@
 ## Other rules
 - Decimal text may have a plus sign and any number of leading zeros, and `-0` is zero. Spaces and
   separators are refused. Text that's both malformed and too long is `NotANumber`.
+- In JSON a number has to be in quotes, even a small one.
 - The lowest number divided by -1 overflows, but its `rem` is 0.
 - A light year is the distance that light covers in 365.25 days.

@@ -64,9 +64,11 @@ bench/game.stet times a made-up fleet of 10,032 ships, at 304 stations in eight 
 | 20 million squared distances, divided and added up | 1.1 s |
 | 2 million squared distances, written in decimal and read back | 0.34 s |
 
-`nearer` first estimates the difference between the two squared distances, and only trusts the estimate if it's larger than its greatest possible error (estimate.stet). Otherwise it works both out in full, which takes 15 to 25 ns. That happens for near ties, and when the point is within some tens of thousands of light years of both ships, or within a few hundred if they're at one station.
+`nearer` first estimates the difference between the two squared distances, and only trusts the estimate if it's larger than its greatest possible error (estimate.stet). Otherwise it works both out in full, which takes 15 to 25 ns. That happens for near ties, and when the point is within some tens of thousands of light years of both ships. From another galaxy, it also happens for ships that are less than about a hundred light years apart. But if the two ships are in one cell of a grid whose side is 18 million km, the estimate is finer, and decides from more than a few hundred light years away. A station is usually in one cell, though one with a coordinate of 0 is on a boundary.
 
 bench/main.stet times ten million comparisons and a million divisions, which take about 0.15 s, and bench/unusual.stet times ties, close ships and small numbers.
+
+These times are for native builds. Built as JavaScript, the package gives the same answers, but bench/main.stet takes about 28 s.
 
     stet build bench/game.stet -o tmp/game && tmp/game
 
@@ -80,9 +82,9 @@ These are proved for every input, of the tuned code itself, against unbounded in
 - `"{n}"` is a number's decimal digits with no leading zeros, after a minus sign if it's negative. It reads back as the same number, and so does its JSON.
 - A position is made or moved exactly as asked, and is refused just when it would be out of range. The range is at least four trillion light years either side of `origin`, which is at zero.
 - `squared_distance` is exact. `nearer` names the nearer ship, and says `:tie` just when the distances are equal, whether or not the estimate decided. The order in which the ships are listed never decides it, and a ship that's a nanometre nearer along one axis, and no farther along the others, always wins.
-- None of the calls in the tables above panics, and nor does writing a number. Division and decimal conversion always finish. A build still keeps a few checks at run time, which no input can trip.
+- None of the calls in the tables above panics, and nor does writing a number. Division and decimal conversion always finish. A build still keeps a few checks at run time, which no input can trip. `stet add` counts those, but your program can call the package and still say `must not panic` and `must terminate`, as test/no_panics.sh does.
 
-The compiler also checks that arithmetic, parsing and distance comparisons allocate nothing. Printing a number does allocate its text.
+The compiler also checks that arithmetic, parsing and distance comparisons allocate nothing. It doesn't check that for JavaScript, and to have it checked in your own build, put `claim never allocates` on your function. Printing a number does allocate its text.
 
 The proofs are about the source. They rely on the compiler and on the standard library's own claims, and they assume that memory doesn't run out. Your program's first `stet prove` or release checks a few of them again, which takes about ten seconds.
 
