@@ -6,7 +6,7 @@ set -e
 folder=$(mktemp -d)
 trap 'rm -r "$folder"' EXIT
 
-stet build test/edges/main.stet -o "$folder/edges"
+stet build bench/edges.stet -o "$folder/edges"
 "$folder/edges" > "$folder/output"
 diff - "$folder/output" <<END
 625 numbers were compared, alone and in pairs
