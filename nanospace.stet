@@ -47,6 +47,11 @@ pub spec fn exact_squared_distance(a: Position, b: Position) -> Int {
   (a.x - b.x) * (a.x - b.x) + (a.y - b.y) * (a.y - b.y) + (a.z - b.z) * (a.z - b.z)
 }
 
+// How a point is written. It's for use in claims.
+pub spec fn position_text(x: Int, y: Int, z: Int) -> List<u8> {
+  "(" + signed_decimal(x) + ", " + signed_decimal(y) + ", " + signed_decimal(z) + ")"
+}
+
 // Fails if a coordinate is beyond `max_coordinate`.
 pub fn Position.new(x: i128, y: i128, z: i128) -> Position fails Overflow {
   claim succeeds == is_in_range(x, y, z)
@@ -75,6 +80,17 @@ fn coordinate(n: i128) -> Coordinate { Coordinate.of(n) else fail Overflow {} }
 
 fn moved(from: Coordinate, step: i128) -> Coordinate {
   coordinate(from.checked_add(step) else fail Overflow {})
+}
+
+pub Position is Shown {
+  // Returns the coordinates in nanometres, such as `(1, -2, 0)`, as `"{p}"` does.
+  fn text(self) -> Text {
+    claim result == position_text(@x, @y, @z)
+    claim never panics
+    claim terminates
+
+    "({I256(@x)}, {I256(@y)}, {I256(@z)})"
+  }
 }
 
 // Returns the square of the distance, in square nanometres.

@@ -200,3 +200,10 @@ test "a light year is how far light goes in 365.25 days" {
   expect light_year == 299_792_458 * metre * (36_525 * 864)
   expect kilometre == 1_000_000_000_000
 }
+
+test "a position prints as its coordinates in round brackets" {
+  expect "{origin}" == "(0, 0, 0)"
+  expect "{Position(1, -2, 0)}" == "(1, -2, 0)"
+  ship = Position(2_500_000 * light_year + 1, 1, -40 * metre)
+  expect "{ship}" == "(23651826181452000000000000000001, 1, -40000000000)"
+}

@@ -34,6 +34,8 @@ fn measure(a: Position, b: Position) -> Text { "{a.squared_distance(b)}" }
 
 fn decide(from: Position, a: Position, b: Position) -> Text { "{from.nearer(a, b)}" }
 
+fn show(p: Position) -> Text { "{p} {p.text()}" }
+
 // The numbers come from outside, so the proofs have to cover any input.
 fn main() {
   args = Env.args().map(arg => "{arg}")
@@ -48,6 +50,7 @@ fn main() {
   for arg in args { Console.print(convert(a, arg)) }
   Console.print(measure(from, from.moved_by(n, m, n)))
   Console.print(decide(from, Position.new(n, m, n), Position.new(m, m, n)))
+  Console.print(show(from))
 }
 END
 
@@ -69,4 +72,5 @@ diff - output <<END
 -7 2 false
 57
 second
+(-7, 2, -7) (-7, 2, -7)
 END
