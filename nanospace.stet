@@ -6,7 +6,7 @@
 pub module
 
 import ./estimate
-import ./i256 { I256, Overflow }
+import ./i256 { I256, NotANumber, Overflow }
 import ./proofs/arithmetic { squares_keep_order }
 import ./squares
 
@@ -37,6 +37,13 @@ claim origin.x == 0 and origin.y == 0 and origin.z == 0
 // Which of two ships is nearer.
 pub type Nearer = first | second | tie
 
+// The text isn't three whole numbers in round brackets, as `Position.parse` describes.
+pub data NotAPosition {}
+
+NotAPosition is Shown {
+  fn text(self) -> Text { "the text isn't a position" }
+}
+
 // Whether a point is within the universe.
 pub spec fn is_in_range(x: Int, y: Int, z: Int) -> Bool {
   x.abs() <= max_coordinate and y.abs() <= max_coordinate and z.abs() <= max_coordinate
@@ -50,6 +57,23 @@ pub spec fn exact_squared_distance(a: Position, b: Position) -> Int {
 // How a point is written. It's for use in claims.
 pub spec fn position_text(x: Int, y: Int, z: Int) -> List<u8> {
   "(" + signed_decimal(x) + ", " + signed_decimal(y) + ", " + signed_decimal(z) + ")"
+}
+
+// The point that a text spells, however far out it is, or none if the text has the wrong form. It's
+// for use in claims.
+pub spec fn spelled_point(text: [u8]) -> (Int, Int, Int)? {
+  (x, y, z) = try coordinate_texts(text)
+  (try parsed_int(x), try parsed_int(y), try parsed_int(z))
+}
+
+spec fn coordinate_texts(text: [u8]) -> ([u8], [u8], [u8])? {
+  if text.size < 2 or text[0] != '(' or text[text.size - 1] != ')' { return none }
+  [x, y, z] = text[1..text.size - 1].parts(',') else return none
+  (x, without_one_space(y), without_one_space(z))
+}
+
+spec fn without_one_space(text: [u8]) -> [u8] {
+  if text.starts_with(" ") { text[1..] } else { text }
 }
 
 // Fails if a coordinate is beyond `max_coordinate`.
@@ -80,6 +104,51 @@ fn coordinate(n: i128) -> Coordinate { Coordinate.of(n) else fail Overflow {} }
 
 fn moved(from: Coordinate, step: i128) -> Coordinate {
   coordinate(from.checked_add(step) else fail Overflow {})
+}
+
+// Reads text such as `(1, -2, 0)`, with each coordinate spelled as `I256.parse` allows. The space
+// after a comma may be left out, and no other space is allowed.
+pub fn Position.parse(text: Str) -> Position fails NotAPosition | Overflow {
+  claim (fails NotAPosition) == (spelled_point(text) is none)
+  claim (fails Overflow) == (spelled_point(text) is some((x, y, z)) and not is_in_range(x, y, z))
+  claim if succeeds { spelled_point(text) == some((result.x, result.y, result.z)) }
+  claim never panics
+  claim terminates
+  claim never allocates
+
+  (x_text, y_text, z_text) = split_coordinates(text) else fail NotAPosition {}
+
+  // All three are read before an overflow is reported, since a later one may be malformed.
+  coordinates = (parse_coordinate(x_text), parse_coordinate(y_text), parse_coordinate(z_text))
+  (some(x), some(y), some(z)) = coordinates else fail Overflow {}
+  Position { x, y, z }
+}
+
+// Returns none unless the text has exactly three parts between its brackets.
+fn split_coordinates(text: Str) -> (Str, Str, Str)? {
+  claim (result is none) == (coordinate_texts(text) is none)
+  claim if result is some((x, y, z)) { coordinate_texts(text) == some((x.bytes, y.bytes, z.bytes)) }
+
+  inside = try text.strip_prefix("(")?.strip_suffix(")")
+  (x, some(rest)) = inside.cut(',') else return none
+  (y, some(z)) = rest.cut(',') else return none
+  if z.has(',') { return none }
+  (x, y.trim_prefix(" "), z.trim_prefix(" "))
+}
+
+// Returns none for a number that's beyond `max_coordinate`.
+fn parse_coordinate(text: Str) -> Coordinate? fails NotAPosition {
+  claim fails == (parsed_int(text) is none)
+  claim if succeeds and parsed_int(text) is some(n) {
+    if result is some(read) { read == n } else { n.abs() > max_coordinate }
+  }
+
+  coordinate(I256.parse(text).to_i128()) catch e {
+    match e {
+      Overflow(_) => none
+      NotANumber(_) => fail NotAPosition {}
+    }
+  }
 }
 
 pub Position is Shown {

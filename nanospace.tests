@@ -206,4 +206,90 @@ test "a position prints as its coordinates in round brackets" {
   expect "{Position(1, -2, 0)}" == "(1, -2, 0)"
   ship = Position(2_500_000 * light_year + 1, 1, -40 * metre)
   expect "{ship}" == "(23651826181452000000000000000001, 1, -40000000000)"
+  expect Position.parse("{ship}") == ship
+}
+
+test "a position of any size reads back from its text" (seed: u64) {
+  var rng = random.new(seed)
+  ship = any_position(edit rng)
+  expect "{ship}" == "({ship.x}, {ship.y}, {ship.z})"
+  expect Position.parse("{ship}") == ship
+}
+
+test "a plus sign, leading zeros, a negative zero and a missing space are accepted" {
+  ship = Position.parse("(+007,{each("", " ")}-0,{each("", " ")}-12)")
+  expect ship == Position(7, 0, -12)
+  expect "{ship}" == "(7, 0, -12)"
+  expect Position.parse("(0, 0, {"0".repeat(100)}5)") == Position(0, 0, 5)
+}
+
+test "the edges of the universe are read, and a nanometre beyond them is reported" {
+  edge = "4253529586511730793292182592897102643"  // This is 2^125 without its last digit.
+  expect Position.parse("({edge}2, -{edge}2, 0)") == Position(max_coordinate, -max_coordinate, 0)
+  expect Position.parse("({edge}3, -{edge}2, 0)") fails Overflow {}
+  expect Position.parse("({edge}2, -{edge}3, 0)") fails Overflow {}
+}
+
+// These are 2^125 + 1, then 2^128 + 5 and 2^256 + 5, which would wrap to 5, and a hundred nines.
+const too_far: List<Text> = [
+  "42535295865117307932921825928971026433",
+  "340282366920938463463374607431768211461",
+  "115792089237316195423570985008687907853269984665640564039457584007913129639941",
+  "9".repeat(100),
+]
+
+test "a coordinate that's out of range is reported, however many digits it has" {
+  far = "{each("", "-")}{each(too_far)}"
+  expect Position.parse("({far}, 0, 0)") fails Overflow {}
+  expect Position.parse("(0, {far}, 0)") fails Overflow {}
+  expect Position.parse("(0, 0, {far})") fails Overflow {}
+}
+
+test "text without three coordinates in round brackets isn't a position" {
+  text = each(
+    "",
+    "(",
+    ")",
+    "()",
+    "1, 2, 3",
+    "11, 2, 3)",
+    "(1, 2, 34",
+    "[1, 2, 3]",
+    "((1, 2, 3))",
+    "(1, 2)",
+    "(1, 2, 3, 4)",
+    "(1, 2, 3,)",
+    "(1, , 3)",
+    "(,,)",
+    "(1, 2, 3.0)",
+    "(1, 2, ٣)",
+  )
+
+  expect Position.parse(text) fails NotAPosition {}
+}
+
+test "text with any space but the one after a comma isn't a position" {
+  text = each(
+    "(1 , 2, 3)",
+    "( 1, 2, 3)",
+    "(1, 2, 3 )",
+    " (1, 2, 3)",
+    "(1, 2, 3)\n",
+    "(1,  2, 3)",
+    "(1, 2,  3)",
+    "(1,\t2, 3)",
+    "(1, - 2, 3)",
+  )
+
+  expect Position.parse(text) fails NotAPosition {}
+}
+
+test "text that's malformed and out of range isn't a position, whichever comes first" {
+  far = each(too_far)
+  text = each("({far}, 0, x)", "(x, 0, {far})", "(0, {far}x, 0)", "({far}, 0, 0, 0)", "({far}, 0)")
+  expect Position.parse(text) fails NotAPosition {}
+}
+
+test "the failure to read a position says what went wrong" {
+  expect "{NotAPosition {}}" == "the text isn't a position"
 }

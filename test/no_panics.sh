@@ -36,6 +36,8 @@ fn decide(from: Position, a: Position, b: Position) -> Text { "{from.nearer(a, b
 
 fn show(p: Position) -> Text { "{p} {p.text()}" }
 
+fn load(text: Str) -> Text { "{Position.parse(text)}" catch e { "{e}" } }
+
 // The numbers come from outside, so the proofs have to cover any input.
 fn main() {
   args = Env.args().map(arg => "{arg}")
@@ -51,6 +53,7 @@ fn main() {
   Console.print(measure(from, from.moved_by(n, m, n)))
   Console.print(decide(from, Position.new(n, m, n), Position.new(m, m, n)))
   Console.print(show(from))
+  for arg in args { Console.print("{load(arg)}, {load("(0,{arg},+1)")}") }
 }
 END
 
@@ -73,4 +76,6 @@ diff - output <<END
 57
 second
 (-7, 2, -7) (-7, 2, -7)
+the text isn't a position, (0, -7, 1)
+the text isn't a position, (0, 2, 1)
 END
