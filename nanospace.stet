@@ -151,7 +151,25 @@ fn parse_coordinate(text: Str) -> Coordinate? fails NotAPosition {
   }
 }
 
-pub Position is Shown {
+// Formats such as JSON write a position as its text, and read it as `parse` does.
+pub Position is Shown, FromText {
+  // A format's proof that a position reads back goes by this, and by what `read` claims of it.
+  spec fn printed(self) -> List<u8> { position_text(@x, @y, @z) }
+
+  fn read(text: Str) -> Position? {
+    claim (result is not none) == (spelled_point(text) is some((x, y, z)) and is_in_range(x, y, z))
+    claim if result is some(p) { spelled_point(text) == some((p.x, p.y, p.z)) }
+    claim every p: Position {
+      if text.bytes == position_text(p.x, p.y, p.z) { result == p }
+    } by {
+      text_spells_its_point(p.x, p.y, p.z)
+    }
+
+    claim never panics
+
+    Position.parse(text) catch _ { none }
+  }
+
   // Returns the coordinates in nanometres, such as `(1, -2, 0)`, as `"{p}"` does.
   fn text(self) -> Text {
     claim result == position_text(@x, @y, @z)
@@ -160,6 +178,10 @@ pub Position is Shown {
 
     "({I256(@x)}, {I256(@y)}, {I256(@z)})"
   }
+}
+
+internal proof fn text_spells_its_point(x: Int, y: Int, z: Int) {
+  claim spelled_point(position_text(x, y, z)) == some((x, y, z))
 }
 
 // Returns the square of the distance, in square nanometres.

@@ -1,3 +1,4 @@
+import json { Json }
 import random
 import ./bit_model { Bits }
 import ./plain
@@ -292,4 +293,71 @@ test "text that's malformed and out of range isn't a position, whichever comes f
 
 test "the failure to read a position says what went wrong" {
   expect "{NotAPosition {}}" == "the text isn't a position"
+}
+
+data Ship is Json { name: Text, at: Position }
+
+fn heron_at(at: Str) -> Text { `{"name":"Heron","at":` + at + `}` }
+
+test "a ship is saved with its position's text in quotes, and loads as it was" {
+  heron = Ship { name: "Heron", at: Position(1, -2, 0) }
+  expect json.encode(heron) == `{"name":"Heron","at":"(1, -2, 0)"}`
+  expect json.decode<Ship>(json.encode(heron)) == heron
+  expect json.decode<Ship>(heron_at(`"(+001,-2, -0)"`)) == heron
+}
+
+test "any list of positions goes through JSON unchanged" (route: List<Position>) {
+  expect json.decode<List<Position>>(json.encode(route)) == route
+}
+
+test "a ship is refused if its position is out of range, or is any other JSON" {
+  at = each(
+    `"(42535295865117307932921825928971026433, 0, 0)"`,
+    `"(340282366920938463463374607431768211461, 0, 0)"`,
+    `"(1, -2)"`,
+    `" (1, -2, 0)"`,
+    `[1,-2,0]`,
+    `["(1, -2, 0)"]`,
+    `{"x":"1","y":"-2","z":"0"}`,
+    `0`,
+    `null`,
+  )
+
+  expect json.decode<Ship>(heron_at(at)) fails json.Error { path: "at", .. }
+}
+
+// Reads a save by other means than the package's, to say what it spells.
+fn plain_load(save: [u8]) -> Position? {
+  text = (try json.try_decode<Text>(try save.utf8())).replace(", ", ",")
+  inside = try text.strip_prefix("(")?.strip_suffix(")")
+  [some(x), some(y), some(z)] =
+    inside.split(',').map(part => plain_coordinate(part)) else return none
+  Position { x, y, z }
+}
+
+fn plain_coordinate(text: Str) -> Coordinate? {
+  digits = text.strip_prefix("-") else text.trim_prefix("+")
+  if digits.is_empty() { return none }
+  var n = i128(0)
+  for byte in digits.bytes {
+    n = try n.checked_mul(10)?.checked_add(try byte.to_digit(10))
+  }
+
+  Coordinate.of(if text.starts_with("-") { -n } else { n })
+}
+
+test "a save with a byte changed, added or lost gives what it spells, or is refused" {
+  save = json.encode(Position(max_coordinate, -7, 1 - max_coordinate)).into_bytes()
+  for at in 0..save.size {
+    var edits: List<List<u8>> = [save[..at], save[..at] + save[at + 1..]]
+    for byte in concat(["0139+-,() \t\n\".ex\\", [0, 0x80, 0xff]]) {
+      edits.push(save[..at] + [byte] + save[at + 1..])
+      edits.push(save[..at] + [byte] + save[at..])
+    }
+
+    for damaged in edits {
+      loaded: Position? = json.decode<Position>(damaged) catch _ { none }
+      expect loaded == plain_load(damaged)
+    }
+  }
 }

@@ -34,7 +34,7 @@ fn measure(a: Position, b: Position) -> Text { "{a.squared_distance(b)}" }
 
 fn decide(from: Position, a: Position, b: Position) -> Text { "{from.nearer(a, b)}" }
 
-fn show(p: Position) -> Text { "{p} {p.text()}" }
+fn show(p: Position) -> Text { "{p} {Position.read(p.text()) == p}" }
 
 fn load(text: Str) -> Text { "{Position.parse(text)}" catch e { "{e}" } }
 
@@ -75,7 +75,7 @@ diff - output <<END
 -7 2 false
 57
 second
-(-7, 2, -7) (-7, 2, -7)
+(-7, 2, -7) true
 the text isn't a position, (0, -7, 1)
 the text isn't a position, (0, 2, 1)
 END
