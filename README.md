@@ -32,9 +32,31 @@ Coordinates are i128s, in nanometres, and `metre`, `kilometre` and `light_year` 
 | Call | What it returns | It fails with |
 |-|-|-|
 | `Position(x, y, z)` | A position, with the fields `x`, `y` and `z` | `Overflow` |
+| `Position.parse(text)` | The position that text such as `(1, -2, 0)` spells | `NotAPosition`, `Overflow` |
 | `p.moved_by(dx, dy, dz)` | Another position | `Overflow` |
 | `p.squared_distance(q)` | An I256, in square nanometres | |
 | `p.nearer(a, b)` | `:first`, `:second` or `:tie` | |
+
+## Saving and loading
+`"{p}"` is a position's coordinates in nanometres, such as `(1, -2, 0)`. Its JSON is that text in quotes, so your own records and lists can hold positions.
+
+```stet
+import game/nanospace { Position }
+import json { Json }
+
+data Ship is Json { name: Text, at: Position }
+
+fn main() {
+  heron = Ship { name: "Heron", at: Position(1, -2, 0) }
+  save = json.encode(heron)
+  Console.print(save)  // {"name":"Heron","at":"(1, -2, 0)"}
+
+  loaded = json.decode<Ship>(save)
+  Console.print("{loaded.name} is at {loaded.at}")  // Heron is at (1, -2, 0)
+}
+```
+
+`Position.parse` allows a plus sign, leading zeros and `-0`, and the space after a comma may be left out. No other space is allowed, and nothing may come before or after the brackets. Text of any other form fails with `NotAPosition`, even if it's out of range too. Text of the right form fails with `Overflow` if a coordinate is beyond `max_coordinate`. A JSON string is read in the same way, and `json.decode` fails with its own `json.Error` for those texts and for all other JSON.
 
 ## Integers
 An I256 runs from -2^255 to 2^255 - 1, in two's complement. Compare them with `==` and `<`, and print one with `"{n}"`. In JSON it's a decimal string. The i256 module has the constants `zero`, `one`, `min_value` and `max_value`, and the three failures below. Nothing wraps around, and a failure passes up to your caller unless you catch it.
@@ -78,18 +100,21 @@ These are proved for every input, of the tuned code itself, against unbounded in
 - `==` and `<` compare I256s by their values, and `limbs` and `from_limbs` are in two's complement.
 - `div_rem`, `div` and `rem` give the exact quotient, rounded toward zero, and its remainder. Quotient times divisor plus remainder gives back the dividend, and the remainder is smaller in magnitude than the divisor.
 - A division fails with `DivisionByZero` exactly when the divisor is zero. `div` and `div_rem` fail with `Overflow` exactly when the quotient doesn't fit.
-- `parse` returns the number that its text spells. It fails with `NotANumber` exactly when the text isn't an optional sign and digits, and with `Overflow` exactly when it is and the number doesn't fit.
+- `I256.parse` returns the number that its text spells. It fails with `NotANumber` exactly when the text isn't an optional sign and digits, and with `Overflow` exactly when it is and the number doesn't fit.
 - `"{n}"` is a number's decimal digits with no leading zeros, after a minus sign if it's negative. It reads back as the same number, and so does its JSON.
 - A position is made or moved exactly as asked, and is refused just when it would be out of range. The range is at least four trillion light years either side of `origin`, which is at zero.
+- `"{p}"` is a position's three coordinates in the form above. Every position reads back from its text, and from its JSON, as the same position.
+- `Position.parse` returns the position that its text spells, so nothing is wrapped or clamped. It fails with `NotAPosition` exactly when the text has the wrong form, and with `Overflow` exactly when it has the right form and is out of range. A JSON string gives the position that it spells, and is refused just when `parse` would fail. No JSON gives a position outside the universe.
 - `squared_distance` is exact. `nearer` names the nearer ship, and says `:tie` just when the distances are equal, whether or not the estimate decided. The order in which the ships are listed never decides it, and a ship that's a nanometre nearer along one axis, and no farther along the others, always wins.
-- None of the calls in the tables above panics, and nor does writing a number. Division and decimal conversion always finish. A build still keeps a few checks at run time, which no input can trip. `stet add` counts those, but your program can call the package and still say `must not panic` and `must terminate`, as test/no_panics.sh does.
+- None of the calls in the tables above panics, and nor does writing a number or a position. Division, printing and parsing always finish. A build still keeps a few checks at run time, which no input can trip. `stet add` counts those, but your program can call the package and still say `must not panic` and `must terminate`, as test/no_panics.sh does.
 
-The compiler also checks that arithmetic, parsing and distance comparisons allocate nothing. It doesn't check that for JavaScript, and to have it checked in your own build, put `claim never allocates` on your function. Printing a number does allocate its text.
+The compiler also checks that arithmetic, parsing and distance comparisons allocate nothing. It doesn't check that for JavaScript, and to have it checked in your own build, put `claim never allocates` on your function. Printing a number or a position does allocate its text.
 
 The proofs are about the source. They rely on the compiler and on the standard library's own claims, and they assume that memory doesn't run out. Your program's first `stet prove` or release checks a few of them again, which takes about ten seconds.
 
 These are only tested:
 - That answers agree with arithmetic that works one bit at a time (bit_model.tests), and with the package's plain code from before it was tuned (plain*.tests), on generated numbers and on edge cases. These tests are a second opinion on the claims.
-- That a number's JSON is its text in quotes, which other JSON is refused, and the wording of the failures.
+- That a number's or a position's JSON is its text in quotes, which other JSON is refused for a number, that JSON other than a string is refused for a position, and the wording of the failures.
+- That records and lists which hold positions are saved and loaded. test/saved_fleet.sh does that for 10,000 ships, in a game that imports the package.
 - The lengths of `metre`, `kilometre` and `light_year`.
 - Speed, and optimized builds. test/full_size.sh checks bench/main.stet's totals, and that it finishes in five seconds. test/game_load.sh and test/unusual_load.sh check the other benchmarks' totals, but not their times. test/edges.sh compares an optimized build's arithmetic, overflows and divisions by zero with the standard library's big integers.
