@@ -12,13 +12,22 @@ None.
 4. A number that's written in decimal reads back as the same number.
 5. The nearer ship is always the one that's named, even if it's nearer by a nanometre from another
    galaxy. It's a tie only if the distances are exactly equal.
-6. In a native build, arithmetic, distance comparisons and reading a number's or a position's text
-   allocate nothing.
+6. In a native build, arithmetic, square roots, measuring and comparing distances, range checks,
+   flying and reading a number's or a position's text allocate nothing.
 7. In a native build, ten million distance comparisons and a million divisions take no more than a
-   few seconds. JavaScript only has to give the same answers.
+   few seconds. So do a million each of square roots, distances, range checks, steps and sensor
+   checks, among several galaxies. JavaScript only has to give the same answers.
 8. Every position reads back from its text, and from its JSON, as exactly the same position.
 9. A damaged or hand-edited save gives the position that it spells, or is refused. It never gives one
    outside the universe, or one that was wrapped or clamped to fit.
+10. A ship never moves farther than its step, and never passes its target along any axis. Until it's
+    there, any step above zero brings it strictly nearer, so it always arrives. That's by the true
+    distance, and the rounded one may stay the same for a step.
+11. A target is within a range exactly when its distance is at most that range, and exactly when a
+    step of that length lands on it.
+12. A sensor never misses a leg that comes within its range, and never reports one that doesn't,
+    however small the margin and whichever way the leg is flown.
+13. A game that forbids panics and endless loops can make every call.
 
 ## Other rules
 - Decimal text may have a plus sign and any number of leading zeros, and `-0` is zero. Spaces and
