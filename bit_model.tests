@@ -97,6 +97,24 @@ pub fn Bits.quotient_and_remainder(self, divisor: Bits) -> (Bits, Bits) {
   (quotient, remainder)
 }
 
+// Finds one bit of the root for every two of the number, which mustn't be negative.
+pub fn Bits.root(self) -> Bits {
+  var root = zero, remainder = zero
+  for i in reverse 0..128 {
+    remainder = remainder.doubled().doubled()
+    (remainder.bits[1], remainder.bits[0]) = (@bits[2 * i + 1], @bits[2 * i])
+    root = root.doubled()
+
+    // Adding 1 to the root adds twice the root, and 1, to its square.
+    var growth = root.doubled()
+    growth.bits[0] = true
+    root.bits[0] = not remainder.is_below(growth)
+    if root.bits[0] { remainder = remainder.minus(growth) }
+  }
+
+  root
+}
+
 // Doubles a row of decimal digits for each bit, and adds the bit.
 pub fn Bits.decimal(self) -> Text {
   var digits: List<Int> = [0]  // The lowest is first.

@@ -7,6 +7,7 @@ pub module
 import ./decimal_digits
 import ./division
 import ./limbs
+import ./square_root
 import ./u256 { U256 }
 
 // The number is in two's complement. Its limbs are listed from the highest, and only that one is
@@ -47,6 +48,13 @@ pub data NotANumber {}
 
 NotANumber is Shown {
   fn text(self) -> Text { "the text isn't a whole number" }
+}
+
+// A number that has to be zero or more is below zero.
+pub data NegativeNumber {}
+
+NegativeNumber is Shown {
+  fn text(self) -> Text { "the number is negative" }
 }
 
 pub const zero: I256 = I256.new(0)
@@ -268,6 +276,22 @@ pub fn I256.rem(self, divisor: I256) -> I256 fails DivisionByZero {
     else fail DivisionByZero {}
   proof division.signs_follow(@value(), divisor.value(), _quotient.value(), remainder.value())
   I256.from_bits(remainder.negated_if(@sign_mask()))
+}
+
+// Returns the largest whole number whose square isn't more than this one.
+pub fn I256.sqrt(self) -> I256 fails NegativeNumber {
+  claim fails == (@value() < 0)
+  claim if succeeds {
+    0 <= result.value() and result.value() * result.value() <= @value()
+  }
+
+  claim if succeeds { @value() < (result.value() + 1) * (result.value() + 1) }
+  claim never panics
+  claim terminates
+  claim never allocates
+
+  if @is_negative() { fail NegativeNumber {} }
+  I256.from_bits(square_root.rounded_down(@to_bits()))
 }
 
 // Reads an optional + or -, and then one or more ASCII digits. Like `to_int`, it allows leading

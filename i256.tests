@@ -159,6 +159,44 @@ test "the lowest number divided by -1 overflows, but its remainder is 0" {
   expect min_value.div(one) == min_value
 }
 
+fn expect_root_agrees(n: I256) {
+  if n.bits().is_negative() {
+    expect n.sqrt() fails NegativeNumber {}
+  } else {
+    expect n.sqrt().bits() == n.bits().root()
+  }
+}
+
+test "roots agree with bit-by-bit arithmetic" (seed: u64) {
+  var rng = random.new(seed)
+  for _ in 0..4 { expect_root_agrees(any_number(edit rng)) }
+}
+
+test "roots agree with bit-by-bit arithmetic at every limb's boundary" {
+  for n in edge_numbers() { expect_root_agrees(n) }
+}
+
+test "a root is rounded down" {
+  expect zero.sqrt() == zero
+  expect I256(15).sqrt() == I256(3)
+  expect I256(16).sqrt() == I256(4)
+  expect "{max_value.sqrt()}" == "240615969168004511545033772477625056927"
+}
+
+test "a root of any length goes up exactly at a square" (bits: i128) {
+  for shift in 0..127 {
+    root = I256(((bits & i128.max_value()) | (1 << 126)) >> shift)
+    square = root.mul(root)
+    expect square.sub(one).sqrt() == root.sub(one)
+    expect square.sqrt() == root
+    expect square.add(root).add(root).sqrt() == root
+  }
+}
+
+test "a negative number has no root" {
+  expect each(I256(-1), min_value).sqrt() fails NegativeNumber {}
+}
+
 fn expect_decimal_agrees(n: I256) {
   expected = n.bits().decimal()
   expect "{n}" == expected
@@ -236,4 +274,5 @@ test "each failure says what went wrong" {
   expect "{Overflow {}}" == "the number is out of range"
   expect "{DivisionByZero {}}" == "division by zero"
   expect "{NotANumber {}}" == "the text isn't a whole number"
+  expect "{NegativeNumber {}}" == "the number is negative"
 }

@@ -59,6 +59,12 @@ pub inline fn U256.sub(self, other: U256) -> (U256, Bool) {
   (U256 { limb0: lowest[0], limb1, limb2, limb3 }, borrow3)
 }
 
+pub inline fn U256.is_below(self, other: U256) -> Bool {
+  claim result == (@value() < other.value())
+
+  @sub(other).1
+}
+
 // Returns the product's low limbs, and the one above them. Only the lowest `length` limbs are read,
 // since the compiler doesn't drop a multiplication by zero.
 pub inline fn U256.mul_by_limb(self, factor: u64, length: Length = 4) -> (U256, u64) {

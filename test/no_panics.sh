@@ -24,6 +24,8 @@ fn multiply(a: I256, b: I256) -> Text { "{a.mul(b)} {a.mul_wide(b).high}" }
 
 fn divide(a: I256, b: I256) -> Text { "{a.div(b)} {a.rem(b)} {a.div_rem(b).quotient}" }
 
+fn root(a: I256) -> Text { "{a.sqrt()}" catch e { "{e}" } }
+
 fn widen(m: i128, n: i128) -> Text { "{I256.new(m)} {i256.product(m, n)}" }
 
 fn convert(a: I256, text: Str) -> Text {
@@ -48,6 +50,7 @@ fn main() {
   Console.print(add(a, b))
   Console.print(multiply(a, b))
   Console.print(divide(a, b))
+  Console.print("{root(a)}, {root(b)}")
   Console.print(widen(m, n))
   for arg in args { Console.print(convert(a, arg)) }
   Console.print(measure(from, from.moved_by(n, m, n)))
@@ -70,6 +73,7 @@ diff - output <<END
 -5 -9 7 7 true
 -14 -1
 -3 -1 -3
+the number is negative, 1
 -7 -14
 -7 -7 true
 -7 2 false
