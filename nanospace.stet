@@ -1,13 +1,14 @@
 // Ship positions in nanometres, whose distances compare exactly.
 //
-// Distances are compared as their squares, which are whole numbers, so nothing is ever rounded. The
-// squares are the 256-bit integers of the i256 module.
+// Distances are compared as their squares, which are whole numbers, so no comparison is rounded.
+// The squares are the 256-bit integers of the i256 module.
 
 pub module
 
 import ./estimate
 import ./i256 { I256, NotANumber, Overflow }
 import ./proofs/arithmetic { squares_keep_order }
+import ./square_root
 import ./squares
 
 // Lengths, in nanometres.
@@ -52,6 +53,11 @@ pub spec fn is_in_range(x: Int, y: Int, z: Int) -> Bool {
 // The squared distance between two points, as an unbounded integer. It's for use in claims.
 pub spec fn exact_squared_distance(a: Position, b: Position) -> Int {
   (a.x - b.x) * (a.x - b.x) + (a.y - b.y) * (a.y - b.y) + (a.z - b.z) * (a.z - b.z)
+}
+
+// Whether the true distance between two points is at most `range`. It's for use in claims.
+pub spec fn are_within(a: Position, b: Position, range: Int) -> Bool {
+  range >= 0 and exact_squared_distance(a, b) <= range * range
 }
 
 // How a point is written. It's for use in claims.
@@ -214,6 +220,26 @@ fn Position.nearer_in_full(self, first: Position, second: Position) -> Nearer {
   if to_first == to_second { :tie } else if to_first < to_second { :first } else { :second }
 }
 
+// Returns the straight-line distance, rounded up to a whole nanometre.
+pub fn Position.distance(self, other: Position) -> i128 {
+  claim are_within(self, other, result) and not are_within(self, other, result - 1)
+  claim never panics
+  claim terminates
+  claim never allocates
+
+  square_root.rounded_up(squares.sum_of_gaps(self, other)).to_i128()
+}
+
+// Whether the true distance is at most `range`. Nothing is within a negative range.
+pub fn Position.is_within(self, other: Position, range: i128) -> Bool {
+  claim result == are_within(self, other, range)
+  claim never panics
+  claim terminates
+  claim never allocates
+
+  range >= 0 and @squared_distance(other) <= i256.product(range, range)
+}
+
 // The rules from here on say what a player would notice. None of them is stated in terms of
 // `exact_squared_distance`, so they'd catch a mistake in that too.
 
@@ -255,4 +281,10 @@ pub proof fn only_one_place_is_at_no_distance(a: Position, b: Position) {
   squares_keep_order(0, a.x - b.x)
   squares_keep_order(0, a.y - b.y)
   squares_keep_order(0, a.z - b.z)
+}
+
+// A target is within a range exactly when its distance is at most that range, from either end.
+pub proof fn range_agrees_with_distance(ship: Position, target: Position, range: i128) {
+  claim ship.is_within(target, range) == (ship.distance(target) <= range)
+  claim ship.distance(target) == target.distance(ship)
 }

@@ -361,3 +361,47 @@ test "a save with a byte changed, added or lost gives what it spells, or is refu
     }
   }
 }
+
+const far_station = Position { x: 1_500_000 * light_year, y: 2_000_000 * light_year, z: 0 }
+const low_corner = Position { x: -max_coordinate, y: -max_coordinate, z: -max_coordinate }
+const high_corner = Position { x: max_coordinate, y: max_coordinate, z: max_coordinate }
+const diagonal: i128 = 147346587106715120692043727842883538659
+
+fn slow_distance(a: Position, b: Position) -> Bits {
+  square = slow_squared_distance(a, b)
+  root = square.root()
+  if root.times(root) == square { root } else { root.plus(bits_of(1)) }
+}
+
+fn expect_measures_agree(a: Position, b: Position, range: i128) {
+  distance = a.distance(b)
+  expect bits_of(distance) == slow_distance(a, b)
+  expect a.is_within(b, distance) and not a.is_within(b, distance - 1)
+  expect a.is_within(b, range) == (distance <= range)
+}
+
+test "a distance and a range agree with bit-by-bit arithmetic" (a: Position, b: Position, n: i128) {
+  expect_measures_agree(a, b, n)
+}
+
+test "a distance and a range of any size agree with bit-by-bit arithmetic" (seed: u64) {
+  var rng = random.new(seed)
+  expect_measures_agree(any_position(edit rng), any_position(edit rng), any_coordinate(edit rng))
+}
+
+test "a distance is rounded up, however little it's over" {
+  expect origin.distance(origin) == 0
+  expect origin.distance(Position(3, 4, 0)) == 5
+  expect origin.distance(Position(1, 1, 1)) == 2
+  expect origin.distance(far_station) == 2_500_000 * light_year
+  expect origin.distance(far_station.moved_by(0, 0, 1)) == 2_500_000 * light_year + 1
+  expect low_corner.distance(high_corner) == diagonal
+}
+
+test "a range includes its boundary, and nothing is within a negative one" {
+  expect origin.is_within(far_station, 2_500_000 * light_year)
+  expect not origin.is_within(far_station.moved_by(0, 0, 1), 2_500_000 * light_year)
+  expect origin.is_within(origin, 0)
+  expect not origin.is_within(origin, each(-1, i128.min_value()))
+  expect low_corner.is_within(high_corner, i128.max_value())
+}

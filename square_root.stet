@@ -22,6 +22,15 @@ pub fn rounded_down(n: U256) -> U256 {
   }
 }
 
+// Returns the smallest number whose square isn't less than n.
+pub fn rounded_up(n: U256) -> U256 {
+  claim n.value() <= result.value() * result.value()
+  claim result.value() == 0 or (result.value() - 1) * (result.value() - 1) < n.value()
+
+  one = U256 { limb0: 1 }
+  if n.is_below(one) { n } else { rounded_down(n.sub(one).0).add(one).0 }
+}
+
 // Whether a guess is at least n's root, when that's rounded down.
 pub spec fn is_high_enough(guess: Int, n: Int) -> Bool { n < (guess + 1) * (guess + 1) }
 

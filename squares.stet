@@ -14,7 +14,7 @@ spec fn Gap.value(self) -> Int { (@high << 64) + @low }
 // negative, so they're added up first, and then there's only one sign to extend.
 pub inline fn sum_of_gaps(a: Position, b: Position) -> U256 {
   claim result.value() == exact_squared_distance(a, b)
-  claim result.value() < 1 << 255
+  claim result.value() <= 3 << 252
 
   (x, y, z) = (gap(a.x, b.x), gap(a.y, b.y), gap(a.z, b.z))
   proof square_splits(a.x - b.x, x.high, x.low)

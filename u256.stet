@@ -27,6 +27,13 @@ pub inline fn U256.limb(self, at: Int) -> u64 {
   }
 }
 
+pub inline fn U256.to_i128(self) -> i128 {
+  proved require @value() < 1 << 127
+  claim result == @value()
+
+  (i128(@limb1) << 64) + @limb0
+}
+
 // Keeps this many limbs, and clears the rest.
 pub inline fn U256.lowest(self, length: Length) -> U256 {
   U256 {

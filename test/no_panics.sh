@@ -32,7 +32,9 @@ fn convert(a: I256, text: Str) -> Text {
   "{I256.from_limbs(a.limbs()).text()} {I256.parse(text)} {I256.read(text) == a}"
 }
 
-fn measure(a: Position, b: Position) -> Text { "{a.squared_distance(b)}" }
+fn measure(a: Position, b: Position, range: i128) -> Text {
+  "{a.squared_distance(b)} {a.distance(b)} {a.is_within(b, range)}"
+}
 
 fn decide(from: Position, a: Position, b: Position) -> Text { "{from.nearer(a, b)}" }
 
@@ -53,7 +55,7 @@ fn main() {
   Console.print("{root(a)}, {root(b)}")
   Console.print(widen(m, n))
   for arg in args { Console.print(convert(a, arg)) }
-  Console.print(measure(from, from.moved_by(n, m, n)))
+  Console.print(measure(from, from.moved_by(n, m, n), n))
   Console.print(decide(from, Position.new(n, m, n), Position.new(m, m, n)))
   Console.print(show(from))
   for arg in args { Console.print("{load(arg)}, {load("(0,{arg},+1)")}") }
@@ -77,7 +79,7 @@ the number is negative, 1
 -7 -14
 -7 -7 true
 -7 2 false
-57
+57 8 false
 second
 (-7, 2, -7) true
 the text isn't a position, (0, -7, 1)
