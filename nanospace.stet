@@ -6,8 +6,8 @@
 pub module
 
 import ./estimate
-import ./i256 { I256, NotANumber, Overflow }
-import ./proofs/arithmetic { squares_keep_order }
+import ./i256 { I256, NegativeNumber, NotANumber, Overflow }
+import ./proofs/arithmetic { share_is_smaller, squares_keep_order }
 import ./square_root
 import ./squares
 
@@ -58,6 +58,17 @@ pub spec fn exact_squared_distance(a: Position, b: Position) -> Int {
 // Whether the true distance between two points is at most `range`. It's for use in claims.
 pub spec fn are_within(a: Position, b: Position, range: Int) -> Bool {
   range >= 0 and exact_squared_distance(a, b) <= range * range
+}
+
+// How far a step that's shorter than the distance moves a ship along each axis, given its gaps to
+// the target. It's for use in claims.
+pub spec fn short_move(x: Int, y: Int, z: Int, step: Int, distance: Int) -> (Int, Int, Int) {
+  if not (0 < step < distance) { return (0, 0, 0) }
+  shares = (x * step / distance, y * step / distance, z * step / distance)
+  if shares != (0, 0, 0) { return shares }
+  widest = max(x.abs(), max(y.abs(), z.abs()))
+  if x.abs() == widest { return (x.sign(), 0, 0) }
+  if y.abs() == widest { (0, y.sign(), 0) } else { (0, 0, z.sign()) }
 }
 
 // How a point is written. It's for use in claims.
@@ -238,6 +249,56 @@ pub fn Position.is_within(self, other: Position, range: i128) -> Bool {
   claim never allocates
 
   range >= 0 and @squared_distance(other) <= i256.product(range, range)
+}
+
+// Returns the position after one step toward the target, which a step of at least the `distance`
+// lands on. A shorter one covers the same share of each axis's gap, rounded toward zero. If that
+// would leave the ship where it is, a step above zero moves it a nanometre along the widest gap.
+pub fn Position.moved_toward(self, target: Position, step: i128) -> Position fails NegativeNumber {
+  claim fails == (step < 0)
+  claim if succeeds and step >= @distance(target) { result == target }
+  claim if succeeds and step < @distance(target) {
+    (result.x - @x, result.y - @y, result.z - @z)
+      == short_move(target.x - @x, target.y - @y, target.z - @z, step, @distance(target))
+  }
+
+  claim never panics
+  claim terminates
+  claim never allocates
+
+  if step < 0 { fail NegativeNumber {} }
+  distance = @distance(target)
+  if step >= distance { return target }
+  next = Position {
+    x: part_way(@x, target.x, step, distance),
+    y: part_way(@y, target.y, step, distance),
+    z: part_way(@z, target.z, step, distance),
+  }
+
+  if next == self and step > 0 { @nudged_toward(target) } else { next }
+}
+
+fn part_way(from: Coordinate, to: Coordinate, step: i128, distance: i128) -> Coordinate {
+  proved require 0 <= step < distance
+  claim result == from + (to - from) * step / distance
+  claim never panics
+
+  proof share_is_smaller(to - from, step, distance)
+  moved(from, i256.product(to - from, step).div(I256(distance)).to_i128()) catch _ {
+    panic("a point between two coordinates is in range")
+  }
+}
+
+// Moves a nanometre along the axis with the widest gap, or the first of them if they tie.
+fn Position.nudged_toward(self, target: Position) -> Position {
+  (x, y, z) = (target.x - @x, target.y - @y, target.z - @z)
+  if x.abs() >= y.abs() and x.abs() >= z.abs() {
+    Position { ..self, x: @x + x.sign() }
+  } else if y.abs() >= z.abs() {
+    Position { ..self, y: @y + y.sign() }
+  } else {
+    Position { ..self, z: @z + z.sign() }
+  }
 }
 
 // The rules from here on say what a player would notice. None of them is stated in terms of

@@ -405,3 +405,86 @@ test "a range includes its boundary, and nothing is within a negative one" {
   expect not origin.is_within(origin, each(-1, i128.min_value()))
   expect low_corner.is_within(high_corner, i128.max_value())
 }
+
+// Returns the three coordinates after a step that isn't negative.
+fn slow_moved_toward(ship: Position, target: Position, step: i128) -> List<Bits> {
+  (from, to) = (ship.bits(), target.bits())
+  distance = slow_distance(ship, target)
+  if not bits_of(step).is_below(distance) { return to }
+  gaps = slow_gaps(ship, target)
+  var changes = gaps.map(gap => gap.times(bits_of(step)).quotient_and_remainder(distance).0)
+  if step > 0 and changes.all(change => change == bit_model.zero) {
+    var widest = 0
+    for axis, gap in gaps {
+      if gaps[widest].abs().is_below(gap.abs()) { widest = axis }
+    }
+
+    changes[widest] = bits_of(if gaps[widest].is_negative() { -1 } else { 1 })
+  }
+
+  List.filled_by(3, axis => from[axis].plus(changes[axis]))
+}
+
+fn slow_gaps(from: Position, to: Position) -> List<Bits> {
+  List.filled_by(3, axis => to.bits()[axis].minus(from.bits()[axis]))
+}
+
+fn Position.bits(self) -> List<Bits> { [bits_of(@x), bits_of(@y), bits_of(@z)] }
+
+fn expect_step_agrees(ship: Position, target: Position, step: i128) {
+  if step < 0 {
+    expect ship.moved_toward(target, step) fails NegativeNumber {}
+  } else {
+    expect ship.moved_toward(target, step).bits() == slow_moved_toward(ship, target, step)
+  }
+}
+
+test "a step agrees with bit-by-bit arithmetic" (ship: Position, target: Position, step: i128) {
+  expect_step_agrees(ship, target, step)
+}
+
+test "a step of any size agrees with bit-by-bit arithmetic" (seed: u64) {
+  var rng = random.new(seed)
+  ship = any_position(edit rng)
+  expect_step_agrees(ship, any_position(edit rng), any_coordinate(edit rng).abs())
+  expect_step_agrees(ship, ship.jostled(2, edit rng), rng.between(0, 3))
+}
+
+// Returns where a ship from the origin is after each tick.
+fn flight_log(target: Position, step: i128, ticks: Size) -> Text {
+  var ship = origin, stops = List<Text>()
+  for _ in 0..ticks {
+    ship = ship.moved_toward(target, step)
+    stops.push("{ship}")
+  }
+
+  stops.join(" ")
+}
+
+test "a ship's moves are rounded toward zero, and it stays at its target" {
+  expect flight_log(Position(10, -10, 5), 4, 6)
+    == "(2, -2, 1) (4, -4, 2) (6, -6, 3) (8, -8, 4) (10, -10, 5) (10, -10, 5)"
+}
+
+test "a step that rounds to nothing moves a nanometre along the widest gap" {
+  expect flight_log(Position(1, -2, 2), 1, 5)
+    == "(0, -1, 0) (0, -1, 1) (1, -1, 1) (1, -2, 1) (1, -2, 2)"
+  expect high_corner.moved_toward(low_corner, 1) == high_corner.moved_by(-1, 0, 0)
+}
+
+test "a step of zero goes nowhere, and a negative one fails even at the target" {
+  target = Position(10, -10, 5)
+  expect origin.moved_toward(target, 0) == origin
+  step = each(-1, i128.min_value())
+  expect each(origin, target).moved_toward(target, step) fails NegativeNumber {}
+}
+
+test "a jump from another galaxy stops exactly 100 m short" {
+  expect origin.moved_toward(far_station, 2_500_000 * light_year - 100 * metre)
+    == far_station.moved_by(-60 * metre, -80 * metre, 0)
+}
+
+test "a ship crosses the universe in one step" {
+  expect low_corner.moved_toward(high_corner, each(diagonal, i128.max_value())) == high_corner
+  expect low_corner.moved_toward(high_corner, diagonal - 1) == high_corner.moved_by(-1, -1, -1)
+}

@@ -12,3 +12,12 @@ pub proof fn squares_keep_order(a: Int, b: Int) {
 
   claim if a.abs() == b.abs() { a * a == b * b } else { a * a < b * b }
 }
+
+// A share that's rounded toward zero lies between zero and the number.
+pub proof fn share_is_smaller(n: Int, part: Int, whole: Int) {
+  require 0 <= part < whole
+
+  spec share = n * part / whole
+
+  claim if n > 0 { 0 <= share < n } else if n < 0 { n < share <= 0 } else { share == 0 }
+}

@@ -38,6 +38,10 @@ fn measure(a: Position, b: Position, range: i128) -> Text {
 
 fn decide(from: Position, a: Position, b: Position) -> Text { "{from.nearer(a, b)}" }
 
+fn fly(ship: Position, target: Position, step: i128) -> Text {
+  "{ship.moved_toward(target, step)}" catch e { "{e}" }
+}
+
 fn show(p: Position) -> Text { "{p} {Position.read(p.text()) == p}" }
 
 fn load(text: Str) -> Text { "{Position.parse(text)}" catch e { "{e}" } }
@@ -57,6 +61,7 @@ fn main() {
   for arg in args { Console.print(convert(a, arg)) }
   Console.print(measure(from, from.moved_by(n, m, n), n))
   Console.print(decide(from, Position.new(n, m, n), Position.new(m, m, n)))
+  for step in [m, n] { Console.print(fly(from, Position.new(n, m, n), step)) }
   Console.print(show(from))
   for arg in args { Console.print("{load(arg)}, {load("(0,{arg},+1)")}") }
 }
@@ -81,6 +86,8 @@ the number is negative, 1
 -7 2 false
 57 8 false
 second
+the number is negative
+(-6, 1, -6)
 (-7, 2, -7) true
 the text isn't a position, (0, -7, 1)
 the text isn't a position, (0, 2, 1)
