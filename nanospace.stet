@@ -349,3 +349,62 @@ pub proof fn range_agrees_with_distance(ship: Position, target: Position, range:
   claim ship.is_within(target, range) == (ship.distance(target) <= range)
   claim ship.distance(target) == target.distance(ship)
 }
+
+// A step lands on the target exactly when the target is within that range.
+pub proof fn range_agrees_with_landing(ship: Position, target: Position, step: i128) {
+  claim ship.is_within(target, step) == (step >= 0 and ship.moved_toward(target, step) == target)
+}
+
+// A ship never moves farther than its step.
+pub proof fn no_move_exceeds_its_step(ship: Position, target: Position, step: i128) {
+  require step >= 0
+
+  claim ship.is_within(ship.moved_toward(target, step), step)
+
+  if step < ship.distance(target) {
+    (x, y, z) = (target.x - ship.x, target.y - ship.y, target.z - ship.z)
+    arithmetic.shares_are_within(x, y, z, step, ship.distance(target))
+  }
+}
+
+// A ship never passes its target, or backs away from it, along any axis.
+pub proof fn no_move_overshoots(ship: Position, target: Position, step: i128) {
+  require step >= 0
+
+  spec next = ship.moved_toward(target, step)
+
+  claim min(ship.x, target.x) <= next.x <= max(ship.x, target.x)
+  claim min(ship.y, target.y) <= next.y <= max(ship.y, target.y)
+  claim min(ship.z, target.z) <= next.z <= max(ship.z, target.z)
+}
+
+// Until a ship is there, any step above zero brings it strictly nearer.
+pub proof fn every_step_gains(ship: Position, target: Position, step: i128) {
+  require step > 0, ship != target
+
+  claim target.nearer(ship.moved_toward(target, step), ship) is :first
+
+  no_move_overshoots(ship, target, step)
+  a_nanometre_decides(target, ship.moved_toward(target, step), ship)
+}
+
+// So it always arrives. This only shows that a flight ends, and a real one takes far fewer ticks.
+pub proof fn every_flight_arrives(ship: Position, target: Position, step: i128, ticks: Int) {
+  require step > 0, ticks >= target.squared_distance(ship).value()
+  decreases ticks
+
+  claim after_ticks(ship, target, step, ticks) == target
+
+  only_one_place_is_at_no_distance(target, ship)
+  if ship != target { every_step_gains(ship, target, step) }
+  if ticks > 0 {
+    every_flight_arrives(ship.moved_toward(target, step), target, step, ticks - 1)
+  }
+}
+
+// Where a ship is after it has taken the same step this many times.
+pub spec fn after_ticks(ship: Position, target: Position, step: i128, ticks: Int) -> Position
+    fails NegativeNumber {
+  if ticks <= 0 or step < 0 { return ship }
+  after_ticks(ship.moved_toward(target, step), target, step, ticks - 1)
+}

@@ -488,3 +488,26 @@ test "a ship crosses the universe in one step" {
   expect low_corner.moved_toward(high_corner, each(diagonal, i128.max_value())) == high_corner
   expect low_corner.moved_toward(high_corner, diagonal - 1) == high_corner.moved_by(-1, -1, -1)
 }
+
+// Flies all the way, and checks the rules at each tick.
+fn expect_safe_arrival(start: Position, target: Position, step: i128) {
+  var ship = start
+  while ship != target {
+    next = ship.moved_toward(target, step)
+    expect ship.is_within(next, step)
+    expect target.nearer(next, ship) == :first
+    expect (next == target) == ship.is_within(target, step)
+    expect min(ship.x, target.x) <= next.x <= max(ship.x, target.x)
+    expect min(ship.y, target.y) <= next.y <= max(ship.y, target.y)
+    expect min(ship.z, target.z) <= next.z <= max(ship.z, target.z)
+    ship = next
+  }
+}
+
+test "a ship arrives from any distance, and never moves too far on the way" (seed: u64) {
+  var rng = random.new(seed)
+  ship = if rng.chance(0.5) { any_position(edit rng) } else { any_landmark(edit rng) }
+  for target in [any_position(edit rng), any_landmark(edit rng), ship.jostled(4, edit rng)] {
+    expect_safe_arrival(ship, target, ship.distance(target) / rng.between(1, 30) + 1)
+  }
+}

@@ -21,3 +21,20 @@ pub proof fn share_is_smaller(n: Int, part: Int, whole: Int) {
 
   claim if n > 0 { 0 <= share < n } else if n < 0 { n < share <= 0 } else { share == 0 }
 }
+
+// If a vector is no longer than `whole`, the shares of it are no longer than `part`.
+pub proof fn shares_are_within(x: Int, y: Int, z: Int, part: Int, whole: Int) {
+  require 0 <= part < whole, x * x + y * y + z * z <= whole * whole
+
+  spec a = x * part / whole
+  spec b = y * part / whole
+  spec c = z * part / whole
+
+  claim a * a + b * b + c * c <= part * part
+
+  squares_keep_order(a * whole, x * part)
+  squares_keep_order(b * whole, y * part)
+  squares_keep_order(c * whole, z * part)
+  mul_monotonic(x * x + y * y + z * z, whole * whole, part * part)
+  prove (a * a + b * b + c * c) * (whole * whole) <= (part * part) * (whole * whole)
+}
