@@ -20,6 +20,14 @@ I256 is Ordered
 // first.
 pub data WideProduct { high: I256, low: [u64; 4] }
 
+internal fn WideProduct.is_at_most(self, other: WideProduct) -> Bool {
+  claim result
+    == ((@high.value() << 256) + limbs.value(@low)
+      <= (other.high.value() << 256) + limbs.value(other.low))
+
+  if @high == other.high { not limbs.sub(other.low, @low).1 } else { @high < other.high }
+}
+
 pub data Division { quotient: I256, remainder: I256 }
 
 // Whether these are the answers that `/` and `%` give for unbounded integers. It's for use in
@@ -142,6 +150,14 @@ pub inline fn I256.add(self, other: I256) -> I256 fails Overflow {
   // It overflowed if the sum's sign differs from both of theirs.
   if (sum.limb3 ^ @limb3) & (sum.limb3 ^ other.limb3) < 0 { fail Overflow {} }
   sum
+}
+
+// This is `add` for a sum that the package has proved to fit.
+internal inline fn I256.add_in_range(self, other: I256) -> I256 {
+  proved require fits(@value() + other.value())
+  claim result.value() == @value() + other.value()
+
+  I256.from_bits(@to_bits().add(other.to_bits()).0)
 }
 
 pub inline fn I256.sub(self, other: I256) -> I256 fails Overflow {

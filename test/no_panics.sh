@@ -42,6 +42,10 @@ fn fly(ship: Position, target: Position, step: i128) -> Text {
   "{ship.moved_toward(target, step)}" catch e { "{e}" }
 }
 
+fn sense(start: Position, end: Position, sensor: Position, range: i128) -> Text {
+  "{start.passes_within(end, sensor, range)}"
+}
+
 fn show(p: Position) -> Text { "{p} {Position.read(p.text()) == p}" }
 
 fn load(text: Str) -> Text { "{Position.parse(text)}" catch e { "{e}" } }
@@ -62,6 +66,7 @@ fn main() {
   Console.print(measure(from, from.moved_by(n, m, n), n))
   Console.print(decide(from, Position.new(n, m, n), Position.new(m, m, n)))
   for step in [m, n] { Console.print(fly(from, Position.new(n, m, n), step)) }
+  Console.print(sense(from, Position.new(n, n, n), Position.new(0, 0, 0), n))
   Console.print(show(from))
   for arg in args { Console.print("{load(arg)}, {load("(0,{arg},+1)")}") }
 }
@@ -88,6 +93,7 @@ the number is negative, 1
 second
 the number is negative
 (-6, 1, -6)
+true
 (-7, 2, -7) true
 the text isn't a position, (0, -7, 1)
 the text isn't a position, (0, 2, 1)
