@@ -1,0 +1,28 @@
+#!/bin/sh
+# Runs a million of each call that measures or flies through an optimized build, among galaxies and
+# again on the edges of the universe, and checks the totals and the time. The totals were worked out
+# separately, with Python's integers and fractions.
+set -e
+
+folder=$(mktemp -d)
+trap 'rm -r "$folder"' EXIT
+
+stet build bench/flight.stet -o "$folder/flight"
+
+# Each half gets five seconds. That's processor time, since other scripts run beside this one.
+(ulimit -t 10; "$folder/flight" > "$folder/output")
+cat "$folder/output"
+
+sed 's/ in [^:]*:/:/' "$folder/output" > "$folder/totals"
+diff - "$folder/totals" <<END
+galaxies, roots: total 13312720673890566560
+galaxies, distances: total 13007506226970287204
+galaxies, ranges: total 9962853982550245980
+galaxies, steps: total 16023612962416343886
+galaxies, sensors: total 5413602183401869742
+edges, roots: total 622151425272183012
+edges, distances: total 6894032022293128608
+edges, ranges: total 2864584979888697784
+edges, steps: total 18063529931018136942
+edges, sensors: total 11018528884287718264
+END
