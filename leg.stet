@@ -28,8 +28,6 @@ pub fn is_flyby(start: Position, end: Position, sensor: Position, range: i128) -
 
   along = dot_product(start, end, sensor)
   squared_length = start.squared_distance(end)
-  proof i256.order_is_by_value(i256.zero, along)
-  proof i256.order_is_by_value(along, squared_length)
   if range < 0 or along <= i256.zero or along >= squared_length { return false }
 
   proof product_is_within(range, range, 1 << 127, 1 << 127)

@@ -464,7 +464,7 @@ pub proof fn direction_is_ignored(start: Position, end: Position, sensor: Positi
   nearest_point.reversal_keeps_the_points(end, start, sensor, range)
 }
 
-// However fast a ship is, it's seen if it flies through a place that's within range.
+// However fast a ship is, it's seen if the middle of its leg is within range.
 pub proof fn no_ship_is_too_fast(
   start: Position,
   middle: Position,

@@ -16,6 +16,8 @@ pub fn rounded_down(n: U256) -> U256 {
     decreases guess.value()
 
     (quotient, _remainder) = division.divide(n, guess) else return guess  // The root of 0 is 0.
+
+    // This is why it's right to stop here, and safe to go on otherwise.
     proof newton_step(n.value(), guess.value(), quotient.value(), _remainder.value())
     if not quotient.is_below(guess) { return guess }
     guess = guess.add(quotient).0.shifted_right(1)

@@ -36,5 +36,4 @@ pub proof fn shares_are_within(x: Int, y: Int, z: Int, part: Int, whole: Int) {
   squares_keep_order(b * whole, y * part)
   squares_keep_order(c * whole, z * part)
   mul_monotonic(x * x + y * y + z * z, whole * whole, part * part)
-  prove (a * a + b * b + c * c) * (whole * whole) <= (part * part) * (whole * whole)
 }

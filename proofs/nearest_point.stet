@@ -1,5 +1,4 @@
 // Why it's enough to try a leg's two ends, and the nearest point of its line.
-import ./arithmetic { squares_keep_order }
 import ../leg { exact_along, is_exact_flyby }
 import ../nanospace { Fraction, Position, are_within, exact_squared_distance, is_seen_at }
 
@@ -22,11 +21,6 @@ pub proof fn hit_is_on_the_leg(start: Position, end: Position, sensor: Position,
     is_seen_at(start, end, sensor, range, nearest)
   } by {
     seen_is_a_quadratic(start, end, sensor, range, nearest)
-    mul_monotonic(
-      (exact_squared_distance(start, sensor) - range * range) * nearest.whole,
-      nearest.part * nearest.part,
-      nearest.whole,
-    )
   }
 }
 
@@ -48,9 +42,8 @@ pub proof fn no_point_is_missed(
     or are_within(end, sensor, range)
     or is_exact_flyby(start, end, sensor, range)
 
+  // Along the leg, the squared distance to the sensor is a parabola.
   seen_is_a_quadratic(start, end, sensor, range, at)
-  prove exact_squared_distance(end, sensor) - range * range == excess - 2 * along + squared_length
-  nanospace.only_one_place_is_at_no_distance(start, end)
   dip_is_between_the_ends(excess, along, squared_length, at)
 }
 
@@ -100,7 +93,11 @@ proof fn dip_is_between_the_ends(excess: Int, along: Int, squared_length: Int, a
   spec from_end = Fraction { part: at.whole - at.part, whole: at.whole }
   spec offset = squared_length * at.part - along * at.whole
 
-  claim if excess > 0 { along > 0 } by { dip_is_ahead(excess, along, squared_length, at) }
+  claim if excess > 0 { along > 0 } by {
+    // It has to fall from the start, and by the same argument, from the end.
+    dip_is_ahead(excess, along, squared_length, at)
+  }
+
   claim if end_excess > 0 { along < squared_length } by {
     dip_is_ahead(end_excess, squared_length - along, squared_length, from_end)
   }
@@ -110,8 +107,6 @@ proof fn dip_is_between_the_ends(excess: Int, along: Int, squared_length: Int, a
     prove squared_length * excess_at(excess, along, squared_length, at)
       == offset * offset + (excess * squared_length - along * along) * (at.whole * at.whole)
     mul_monotonic(excess_at(excess, along, squared_length, at), 0, squared_length)
-    squares_keep_order(0, offset)
-    squares_keep_order(0, at.whole)
   }
 }
 
