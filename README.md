@@ -1,5 +1,5 @@
 # nanospace
-A Stet package that places a game's ships to the nanometre, across galaxies, and says exactly which of two is nearer. It's built on a signed 256-bit integer of four 64-bit limbs, which you can also use by itself.
+A Stet package that places a game's ships to the nanometre, across galaxies, says exactly which of two is nearer, measures distances, and flies ships past sensors. It's built on a signed 256-bit integer of four 64-bit limbs, which you can also use by itself.
 
 ## Getting started
 Add it to your program with `stet add PATH/TO/THIS/FOLDER game/nanospace`.
@@ -36,6 +36,42 @@ Coordinates are i128s, in nanometres, and `metre`, `kilometre` and `light_year` 
 | `p.moved_by(dx, dy, dz)` | Another position | `Overflow` |
 | `p.squared_distance(q)` | An I256, in square nanometres | |
 | `p.nearer(a, b)` | `:first`, `:second` or `:tie` | |
+| `p.distance(q)` | The straight-line distance, rounded up to a whole nanometre | |
+| `p.is_within(q, range)` | Whether the true distance, with no rounding, is at most `range` | |
+| `p.moved_toward(target, step)` | The position after one step, with each coordinate's change rounded toward zero | `NegativeNumber` |
+| `p.passes_within(end, sensor, range)` | Whether any point of the straight leg from p to `end` is within `range` of the sensor, with no rounding | |
+
+Distances, ranges and steps are i128s in nanometres too. A range includes its boundary, and nothing is within a negative one.
+
+## Flying
+This ship flies to a station in another galaxy. A sensor with a range of a kilometre sees it go by, though it's never near the sensor at the end of a tick.
+
+```stet
+import game/nanospace { Position, kilometre, light_year }
+
+fn main() {
+  station = Position(1_500_000 * light_year, 2_000_000 * light_year, 0)
+  sensor = Position(750_000 * light_year, 1_000_000 * light_year, kilometre)
+
+  var ship = nanospace.origin
+  while ship != station {
+    next = ship.moved_toward(station, 1_000_000 * light_year)
+    is_seen = ship.passes_within(next, sensor, kilometre)
+    ship = next
+    Console.print("{ship.distance(station) / light_year} light years to go, seen: {is_seen}")
+  }
+}
+```
+
+    1500000 light years to go, seen: false
+    500000 light years to go, seen: true
+    0 light years to go, seen: false
+
+A step of at least `p.distance(target)` lands exactly on the target, and a negative one fails, even at the target. Any other step changes each coordinate by its gap to the target, times the step, divided by that distance, and rounded toward zero. If the step is above zero and all three changes come to zero, the ship moves one nanometre along the axis with the widest gap. On a tie, x comes before y, and y before z.
+
+A move can fall a few nanometres short of its step, so a flight's steps may add up to more than its distance. (10, -10, 5) is 15 from the origin, but takes five steps of 4. Fly until the ship is at its target, as above, and don't work out the number of ticks beforehand.
+
+For `passes_within`, both ends of the leg count, and so do points between whole nanometres. The line beyond either end doesn't. A leg that starts and ends at one place is just that place.
 
 ## Saving and loading
 `"{p}"` is a position's coordinates in nanometres, such as `(1, -2, 0)`. Its JSON is that text in quotes, so your own records and lists can hold positions.
@@ -59,7 +95,7 @@ fn main() {
 `Position.parse` allows a plus sign, leading zeros and `-0`, and the space after a comma may be left out. No other space is allowed, and nothing may come before or after the brackets. Text of any other form fails with `NotAPosition`, even if it's out of range too. Text of the right form fails with `Overflow` if a coordinate is beyond `max_coordinate`. A JSON string is read in the same way, and `json.decode` fails with its own `json.Error` for those texts and for all other JSON.
 
 ## Integers
-An I256 runs from -2^255 to 2^255 - 1, in two's complement. Compare them with `==` and `<`, and print one with `"{n}"`. In JSON it's a decimal string. The i256 module has the constants `zero`, `one`, `min_value` and `max_value`, and the three failures below. Nothing wraps around, and a failure passes up to your caller unless you catch it.
+An I256 runs from -2^255 to 2^255 - 1, in two's complement. Compare them with `==` and `<`, and print one with `"{n}"`. In JSON it's a decimal string. The i256 module has the constants `zero`, `one`, `min_value` and `max_value`, and the four failures below. Nothing wraps around, and a failure passes up to your caller unless you catch it.
 
 | Call | What it returns | It fails with |
 |-|-|-|
@@ -74,6 +110,7 @@ An I256 runs from -2^255 to 2^255 - 1, in two's complement. Compare them with `=
 | `a.div_rem(b)` | The `quotient`, rounded toward zero, and the `remainder`, which has a's sign | `DivisionByZero`, `Overflow` |
 | `a.div(b)` | Just the quotient | `DivisionByZero`, `Overflow` |
 | `a.rem(b)` | Just the remainder | `DivisionByZero` |
+| `a.sqrt()` | The square root, rounded down, as an I256 | `NegativeNumber` |
 
 ## Speed
 bench/game.stet times a made-up fleet of 10,032 ships, at 304 stations in eight galaxies. On one core of a 2.3 GHz Xeon it takes about 3.6 s, and 1.2 MB. A position is 48 bytes, and the times include picking the ships.
@@ -90,6 +127,8 @@ bench/game.stet times a made-up fleet of 10,032 ships, at 304 stations in eight 
 
 bench/main.stet times ten million comparisons and a million divisions, which take about 0.15 s, and bench/unusual.stet times ties, close ships and small numbers.
 
+bench/flight.stet times a million calls each of `sqrt`, `distance`, `is_within`, `moved_toward` and `passes_within` among eight galaxies, which take about 1.5 s in all, and then does the same on the edges of the universe. `is_within` takes no root, so it's about eight times as fast as comparing a `distance`.
+
 These times are for native builds. Built as JavaScript, the package gives the same answers, but bench/main.stet takes about 28 s.
 
     stet build bench/game.stet -o tmp/game && tmp/game
@@ -100,15 +139,19 @@ These are proved for every input, of the tuned code itself, against unbounded in
 - `==` and `<` compare I256s by their values, and `limbs` and `from_limbs` are in two's complement.
 - `div_rem`, `div` and `rem` give the exact quotient, rounded toward zero, and its remainder. Quotient times divisor plus remainder gives back the dividend, and the remainder is smaller in magnitude than the divisor.
 - A division fails with `DivisionByZero` exactly when the divisor is zero. `div` and `div_rem` fail with `Overflow` exactly when the quotient doesn't fit.
+- `sqrt` gives the largest whole number whose square isn't more than its input, and fails exactly when that's negative.
 - `I256.parse` returns the number that its text spells. It fails with `NotANumber` exactly when the text isn't an optional sign and digits, and with `Overflow` exactly when it is and the number doesn't fit.
 - `"{n}"` is a number's decimal digits with no leading zeros, after a minus sign if it's negative. It reads back as the same number, and so does its JSON.
 - A position is made or moved exactly as asked, and is refused just when it would be out of range. The range is at least four trillion light years either side of `origin`, which is at zero.
 - `"{p}"` is a position's three coordinates in the form above. Every position reads back from its text, and from its JSON, as the same position.
 - `Position.parse` returns the position that its text spells, so nothing is wrapped or clamped. It fails with `NotAPosition` exactly when the text has the wrong form, and with `Overflow` exactly when it has the right form and is out of range. A JSON string gives the position that it spells, and is refused just when `parse` would fail. No JSON gives a position outside the universe.
 - `squared_distance` is exact. `nearer` names the nearer ship, and says `:tie` just when the distances are equal, whether or not the estimate decided. The order in which the ships are listed never decides it, and a ship that's a nanometre nearer along one axis, and no farther along the others, always wins.
-- None of the calls in the tables above panics, and nor does writing a number or a position. Division, printing and parsing always finish. A build still keeps a few checks at run time, which no input can trip. `stet add` counts those, but your program can call the package and still say `must not panic` and `must terminate`, as test/no_panics.sh does.
+- `distance` is the true distance rounded up, and `is_within` is exact. A target is within a range exactly when its distance is at most that range, and exactly when a step of that length lands on it.
+- `moved_toward` gives the position that's described above, and fails exactly when the step is negative. A ship never moves farther than its step, and never passes its target along any axis. Until it's there, any step above zero brings it strictly nearer by the true distance, and repeating that step gets it there.
+- `passes_within` is true exactly when the point at some fraction of the way along the leg is within range, however fine the fraction. It gives the same answer whichever way the leg is flown.
+- None of the calls in the tables above panics, and nor does writing a number or a position. Division, roots, measuring, range checks, steps, printing and parsing always finish. A build still keeps a few checks at run time, which no input can trip. `stet add` counts those, but your program can call the package and still say `must not panic` and `must terminate`, as test/no_panics.sh does.
 
-The compiler also checks that arithmetic, parsing and distance comparisons allocate nothing. It doesn't check that for JavaScript, and to have it checked in your own build, put `claim never allocates` on your function. Printing a number or a position does allocate its text.
+The compiler also checks that arithmetic, roots, parsing, measuring and comparing distances, range checks and steps allocate nothing. It doesn't check that for JavaScript, and to have it checked in your own build, put `claim never allocates` on your function. Printing a number or a position does allocate its text.
 
 The proofs are about the source. They rely on the compiler and on the standard library's own claims, and they assume that memory doesn't run out. Your program's first `stet prove` or release checks a few of them again, which takes about ten seconds.
 
@@ -117,4 +160,4 @@ These are only tested:
 - That a number's or a position's JSON is its text in quotes, which other JSON is refused for a number, that JSON other than a string is refused for a position, and the wording of the failures.
 - That records and lists which hold positions are saved and loaded. test/saved_fleet.sh does that for 10,000 ships, in a game that imports the package.
 - The lengths of `metre`, `kilometre` and `light_year`.
-- Speed, and optimized builds. test/full_size.sh checks bench/main.stet's totals, and that it finishes in five seconds. test/game_load.sh and test/unusual_load.sh check the other benchmarks' totals, but not their times. test/edges.sh compares an optimized build's arithmetic, overflows and divisions by zero with the standard library's big integers.
+- Speed, and optimized builds. test/full_size.sh checks bench/main.stet's totals, and that it finishes in five seconds. test/flight_load.sh checks bench/flight.stet's totals, and that its two halves take no more than ten seconds of processor time. test/game_load.sh and test/unusual_load.sh check the other benchmarks' totals, but not their times. test/edges.sh compares an optimized build's arithmetic, overflows and divisions by zero with the standard library's big integers.
