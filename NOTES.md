@@ -1,7 +1,11 @@
 # Notes
 
 ## Open questions
-None.
+- Is it right to refuse a length that falls between two nanometres, such as `0.0000000015 m`? The
+  ticket for units allows any number of digits after the point, but gives no rounding and no new
+  failure. Rounding would load a position that the text doesn't spell, against rule 9, so it's
+  refused as `NotAPosition`. The text has the right form, so if it's also beyond the universe, it's
+  `Overflow`.
 
 ## Rules that must always hold
 1. Every answer is the one that slow bit-by-bit arithmetic gives, even when a carry ripples through
@@ -19,7 +23,7 @@ None.
    checks, among several galaxies. JavaScript only has to give the same answers.
 8. Every position reads back from its text, and from its JSON, as exactly the same position.
 9. A damaged or hand-edited save gives the position that it spells, or is refused. It never gives one
-   outside the universe, or one that was wrapped or clamped to fit.
+   outside the universe, or one that was wrapped, clamped or rounded to fit.
 10. A ship never moves farther than its step, and never passes its target along any axis. Until it's
     there, any step above zero brings it strictly nearer, so it always arrives. That's by the true
     distance, and the rounded one may stay the same for a step.
@@ -28,6 +32,8 @@ None.
 12. A sensor never misses a leg that comes within its range, and never reports one that doesn't,
     however small the margin and whichever way the leg is flown.
 13. A game that forbids panics and endless loops can make every call.
+14. Every text and save that loaded before there were units loads as the same position.
+15. A length gives the same coordinate in whichever unit it's written.
 
 ## Other rules
 - Decimal text may have a plus sign and any number of leading zeros, and `-0` is zero. Spaces and
@@ -39,5 +45,9 @@ None.
 - A coordinate goes up to 2^125 nm either side of the origin.
 - A position's text is `(x, y, z)`, in nanometres, and its JSON is that text in quotes. When it's read,
   each coordinate is decimal text as above, and the space after a comma may be left out.
+- A coordinate that's read may end in `m`, `km` or `ly`, after one space or none. Only then may it
+  have a point, with one or more digits on each side. Its sign applies to the whole of it.
 - Any other text is `NotAPosition`, even if it also has a coordinate that's out of range. Text of the
-  right form with such a coordinate is `Overflow`, however many digits it has.
+  right form with such a coordinate is `Overflow`, however many digits it has, and even if it's out
+  by less than a nanometre.
+- Any number of digits may follow a point, so long as the length is a whole number of nanometres.
