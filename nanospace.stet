@@ -8,6 +8,7 @@ pub module
 import ./estimate
 import ./i256 { I256, NegativeNumber, NotANumber, Overflow }
 import ./leg
+import ./lengths
 import ./proofs/nearest_point
 import ./proofs/arithmetic { share_is_smaller, squares_keep_order }
 import ./square_root
@@ -40,7 +41,7 @@ claim origin.x == 0 and origin.y == 0 and origin.z == 0
 // Which of two ships is nearer.
 pub type Nearer = first | second | tie
 
-// The text isn't three whole numbers in round brackets, as `Position.parse` describes.
+// The text isn't three coordinates in round brackets, as `Position.parse` describes.
 pub data NotAPosition {}
 
 NotAPosition is Shown {
@@ -102,7 +103,7 @@ pub spec fn position_text(x: Int, y: Int, z: Int) -> List<u8> {
 // for use in claims.
 pub spec fn spelled_point(text: [u8]) -> (Int, Int, Int)? {
   (x, y, z) = try coordinate_texts(text)
-  (try parsed_int(x), try parsed_int(y), try parsed_int(z))
+  (try lengths.spelled(x), try lengths.spelled(y), try lengths.spelled(z))
 }
 
 spec fn coordinate_texts(text: [u8]) -> ([u8], [u8], [u8])? {
@@ -145,8 +146,9 @@ fn moved(from: Coordinate, step: i128) -> Coordinate {
   coordinate(from.checked_add(step) else fail Overflow {})
 }
 
-// Reads text such as `(1, -2, 0)`, with each coordinate spelled as `I256.parse` allows. The space
-// after a comma may be left out, and no other space is allowed.
+// Reads text such as `(1, -2 km, 0)`. Each coordinate is a number as `I256.parse` allows, and is in
+// nanometres unless it ends in `m`, `km` or `ly`. The space after a comma or before a unit may be
+// left out, and no other space is allowed.
 pub fn Position.parse(text: Str) -> Position fails NotAPosition | Overflow {
   claim (fails NotAPosition) == (spelled_point(text) is none)
   claim (fails Overflow) == (spelled_point(text) is some((x, y, z)) and not is_in_range(x, y, z))
@@ -177,12 +179,12 @@ fn split_coordinates(text: Str) -> (Str, Str, Str)? {
 
 // Returns none for a number that's beyond `max_coordinate`.
 fn parse_coordinate(text: Str) -> Coordinate? fails NotAPosition {
-  claim fails == (parsed_int(text) is none)
-  claim if succeeds and parsed_int(text) is some(n) {
+  claim fails == (lengths.spelled(text) is none)
+  claim if succeeds and lengths.spelled(text) is some(n) {
     if result is some(read) { read == n } else { n.abs() > max_coordinate }
   }
 
-  coordinate(I256.parse(text).to_i128()) catch e {
+  coordinate(lengths.parse(text)) catch e {
     match e {
       Overflow(_) => none
       NotANumber(_) => fail NotAPosition {}

@@ -1,3 +1,4 @@
+import big { Integer }
 import json { Json }
 import random
 import ./bit_model { Bits }
@@ -326,6 +327,50 @@ test "a ship is refused if its position is out of range, or is any other JSON" {
   expect json.decode<Ship>(heron_at(at)) fails json.Error { path: "at", .. }
 }
 
+// The text gives this position, by itself and inside a ship's JSON.
+fn expect_loads(text: Str, position: Position) {
+  expect Position.parse(text) == position
+  expect json.decode<Ship>(heron_at(json.encode(text))).at == position
+}
+
+fn expect_refused(text: Str, reason: Str) {
+  expect ("{Position.parse(text)}" catch e { "{e}" }) == reason
+  expect json.decode<Ship>(heron_at(json.encode(text))) fails json.Error { path: "at", .. }
+}
+
+const not_a_position = "the text isn't a position"
+const out_of_range = "the number is out of range"
+
+test "each coordinate has its own unit, after one space or none" {
+  expect_loads("(1km,1000 m,1000000000000)", Position(kilometre, kilometre, kilometre))
+  expect_loads("(-002ly, +3m, -0 km)", Position(-2 * light_year, 3 * metre, 0))
+}
+
+test "a length in units is read within the universe, and is reported beyond it" {
+  expect_loads("(4000000000000 ly, 0, 0)", Position(37842921890323200000000000000000000000, 0, 0))
+  expect_refused("(0, -5000000000000 ly, 0)", out_of_range)
+  expect_refused("(5000000000000 ly, 0, 1 mile)", not_a_position)
+}
+
+test "a length in units is never wrapped, however many digits it has" {
+  // 2^119 and 2^247 of any unit would wrap to 0, in 128 and in 256 bits.
+  far = each(too_far + [119, 247].map(bits => "{Integer.from_int(1).shl(bits)}"))
+  length = "{each("", "-")}{far} {each("m", "km", "ly")}"
+  expect_refused("(0, 0, {length})", out_of_range)
+  expect_refused("({length}, 0, km)", not_a_position)
+}
+
+test "any other unit, or any other space around one, isn't a position" {
+  x = each("1e3 m", "km", " km", "-km", "1 KM", "1 nm", "1 k m", "1 m m", "1  km", "1\tm", "1 km ")
+  expect_refused("({x}, 0, 0)", not_a_position)
+  expect_refused("(0, 0, {x})", not_a_position)
+}
+
+test "a 256-bit number takes no unit" {
+  expect ("{I256.parse("1 km")}" catch e { "{e}" }) == "the text isn't a whole number"
+  expect json.try_decode<I256>(`"1 km"`) is none
+}
+
 // Reads a save by other means than the package's, to say what it spells.
 fn plain_load(save: [u8]) -> Position? {
   text = (try json.try_decode<Text>(try save.utf8())).replace(", ", ",")
@@ -336,21 +381,28 @@ fn plain_load(save: [u8]) -> Position? {
 }
 
 fn plain_coordinate(text: Str) -> Coordinate? {
-  digits = text.strip_prefix("-") else text.trim_prefix("+")
-  if digits.is_empty() { return none }
-  var n = i128(0)
-  for byte in digits.bytes {
-    n = try n.checked_mul(10)?.checked_add(try byte.to_digit(10))
-  }
+  unsigned = text.strip_prefix("-") else text.trim_prefix("+")
+  end = unsigned.bytes.find_where(byte => not byte.is_digit()) else unsigned.size
+  if end == 0 { return none }
+  var n = try plain_unit(unsigned[end..]).map(unit => Integer.from_i128(unit))
+  n = n.mul(try Integer.parse_decimal(unsigned[..end]))
+  Coordinate.of(try (if text.starts_with("-") { n.neg() } else { n }).to_i128())
+}
 
-  Coordinate.of(if text.starts_with("-") { -n } else { n })
+table plain_unit(ending: Str) -> i128? {
+  ""            => 1
+  "m" or " m"   => 1_000_000_000
+  "km" or " km" => 1_000_000_000_000
+  "ly" or " ly" => 9_460_730_472_580_800_000_000_000
+  else          => none
 }
 
 test "a save with a byte changed, added or lost gives what it spells, or is refused" {
-  save = json.encode(Position(max_coordinate, -7, 1 - max_coordinate)).into_bytes()
+  edges = Position(max_coordinate, -7, 1 - max_coordinate)
+  save = json.encode(each("{edges}", "(4000000000000 ly, -15km,+07 m)")).into_bytes()
   for at in 0..save.size {
     var edits: List<List<u8>> = [save[..at], save[..at] + save[at + 1..]]
-    for byte in concat(["0139+-,() \t\n\".ex\\", [0, 0x80, 0xff]]) {
+    for byte in concat(["0139+-,() \t\n\".exklmy\\", [0, 0x80, 0xff]]) {
       edits.push(save[..at] + [byte] + save[at + 1..])
       edits.push(save[..at] + [byte] + save[at..])
     }
