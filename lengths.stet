@@ -1,12 +1,25 @@
-// Reads a length such as `-15 km`, and gives it in nanometres.
+// Reads a length such as `-1.5 km`, and gives it in nanometres.
+import ./decimal_digits { are_digits }
 import ./i256 { I256, NotANumber, Overflow }
 import ./nanospace { kilometre, light_year, metre }
 
-// The nanometres that a text spells, however many they are, or none if it has the wrong form.
-pub spec fn spelled(text: [u8]) -> Int? {
-  if parsed_int(text) is some(n) { return n }
+// A length of `scaled` / `scale` nanometres, which may fall between two whole ones.
+pub spec data Length { scaled: Int, scale: Int }
+
+pub spec fn Length.whole_nanometres(self) -> Int? {
+  if @scale > 0 and @scaled % @scale == 0 { @scaled / @scale } else { none }
+}
+
+pub spec fn Length.is_within(self, low: Int, high: Int) -> Bool {
+  low * @scale <= @scaled <= high * @scale
+}
+
+// The length that a text spells, however long or fine it is, or none if the text has the wrong
+// form.
+pub spec fn spelled(text: [u8]) -> Length? {
+  if parsed_int(text) is some(n) { return Length { scaled: n, scale: 1 } }
   (number, unit) = try number_and_unit(text)
-  (try parsed_int(number)) * unit
+  spelled_in(number, unit)
 }
 
 spec fn number_and_unit(text: [u8]) -> ([u8], Int)? {
@@ -20,21 +33,78 @@ spec fn before_unit(text: [u8], symbol: [u8]) -> [u8]? {
   rest.strip_suffix(" ") else rest
 }
 
-// A length with no unit is in nanometres already.
-pub fn parse(text: Str) -> i128 fails NotANumber | Overflow {
-  claim (fails NotANumber) == (spelled(text) is none)
-  claim (fails Overflow) == (spelled(text) is some(n) and not (-(1 << 127) <= n < 1 << 127))
-  claim if succeeds { spelled(text) == some(result) }
-
-  (number, unit) = split_unit(text) else return I256.parse(text).to_i128()
-  I256.parse(number).mul(I256(unit)).to_i128()
+// A decimal is the number that it spells without its point, over ten for each digit after that.
+spec fn spelled_in(number: [u8], unit: Int) -> Length? {
+  if parsed_int(number) is some(n) { return Length { scaled: n * unit, scale: 1 } }
+  (whole, some(fraction)) = number.cut('.') else return none
+  if parsed_int(whole) is none or fraction.size == 0 { return none }
+  Length { scaled: (try parsed_int(whole + fraction)) * unit, scale: pow10(fraction.size) }
 }
 
+// A length that's rounded away from zero, so that it's beyond a limit whenever the true one is.
+pub data Rounded { nanometres: i128, is_exact: Bool = true }
+
+pub spec fn Rounded.stands_for(self, length: Length) -> Bool {
+  excess = @nanometres * length.scale - length.scaled
+  @is_exact == (excess == 0)
+    and excess.abs() < length.scale
+    and if length.scaled < 0 { excess <= 0 } else { excess >= 0 }
+}
+
+// A length with no unit is in nanometres already, and can't have a point.
+pub fn parse(text: Str) -> Rounded fails NotANumber | Overflow {
+  claim (fails NotANumber) == (spelled(text) is none)
+  claim (fails Overflow)
+    == (spelled(text) is some(length) and not length.is_within(-(1 << 127), (1 << 127) - 1))
+  claim if succeeds { spelled(text) is some(length) and result.stands_for(length) }
+
+  (number, unit) = split_unit(text) else return Rounded { nanometres: I256.parse(text).to_i128() }
+  (whole, fraction) = number.cut('.')
+
+  // The fraction is read first, since it may be malformed even if the whole part overflows.
+  rest = if fraction is some(digits) {
+    fraction_of(unit, digits)
+  } else {
+    Rounded { nanometres: 0 }
+  }
+
+  // The sign is taken from the text, since the whole part of `-0.5` has none.
+  extra = if whole.starts_with("-") { -rest.nanometres } else { rest.nanometres }
+  total = I256.parse(whole).mul(I256(unit)).add(I256(extra))
+  Rounded { nanometres: total.to_i128(), is_exact: rest.is_exact }
+}
+
+type Unit = i128 where metre <= it <= light_year
+
 // Returns the text before the unit and its space, and the unit's length.
-fn split_unit(text: Str) -> (Str, i128)? {
+fn split_unit(text: Str) -> (Str, Unit)? {
   // `km` has to be tried before `m`, since it ends with it.
   if text.strip_suffix("km") is some(rest) { return (rest.trim_suffix(" "), kilometre) }
   if text.strip_suffix("m") is some(rest) { return (rest.trim_suffix(" "), metre) }
   if text.strip_suffix("ly") is some(rest) { return (rest.trim_suffix(" "), light_year) }
   none
+}
+
+// Returns the share of a unit that the digits after a point stand for. It works back from the last
+// digit, dividing by ten each time, so the total stays within one unit however many there are.
+fn fraction_of(unit: Unit, digits: [u8]) -> Rounded fails NotANumber {
+  claim fails == (digits.is_empty() or not are_digits(digits))
+  claim if succeeds { 0 <= result.nanometres <= unit }
+  claim if succeeds {
+    result.stands_for(Length {
+      scaled: value_of_digits(digits, 10) * unit,
+      scale: pow10(digits.size),
+    })
+  }
+
+  if digits.is_empty() { fail NotANumber {} }
+  var nanometres = i128(0), is_exact = true
+  for byte in reverse digits {
+    if not byte.is_digit() { fail NotANumber {} }
+    tenths = i128(byte - '0') * unit + nanometres
+    nanometres = (tenths + 9) / 10
+    is_exact = is_exact and nanometres * 10 == tenths
+  }
+
+  Rounded { nanometres, is_exact }
 }

@@ -8,7 +8,7 @@ pub module
 import ./estimate
 import ./i256 { I256, NegativeNumber, NotANumber, Overflow }
 import ./leg
-import ./lengths
+import ./lengths { Length }
 import ./proofs/nearest_point
 import ./proofs/arithmetic { share_is_smaller, squares_keep_order }
 import ./square_root
@@ -99,9 +99,22 @@ pub spec fn position_text(x: Int, y: Int, z: Int) -> List<u8> {
   "(" + signed_decimal(x) + ", " + signed_decimal(y) + ", " + signed_decimal(z) + ")"
 }
 
-// The point that a text spells, however far out it is, or none if the text has the wrong form. It's
-// for use in claims.
+// The point that a text spells, however far out it is. It's none if the text has the wrong form, or
+// a coordinate falls between two nanometres. It's for use in claims.
 pub spec fn spelled_point(text: [u8]) -> (Int, Int, Int)? {
+  (x, y, z) = try spelled_lengths(text)
+  (try x.whole_nanometres(), try y.whole_nanometres(), try z.whole_nanometres())
+}
+
+// Whether a text has the right form and is beyond the universe, even by less than a nanometre. It's
+// for use in claims.
+pub spec fn is_spelled_too_far(text: [u8]) -> Bool {
+  spelled_lengths(text) is some((x, y, z)) and (is_too_far(x) or is_too_far(y) or is_too_far(z))
+}
+
+spec fn is_too_far(length: Length) -> Bool { not length.is_within(-max_coordinate, max_coordinate) }
+
+spec fn spelled_lengths(text: [u8]) -> (Length, Length, Length)? {
   (x, y, z) = try coordinate_texts(text)
   (try lengths.spelled(x), try lengths.spelled(y), try lengths.spelled(z))
 }
@@ -146,12 +159,14 @@ fn moved(from: Coordinate, step: i128) -> Coordinate {
   coordinate(from.checked_add(step) else fail Overflow {})
 }
 
-// Reads text such as `(1, -2 km, 0)`. Each coordinate is a number as `I256.parse` allows, and is in
-// nanometres unless it ends in `m`, `km` or `ly`. The space after a comma or before a unit may be
-// left out, and no other space is allowed.
+// Reads text such as `(1, -2.5 km, 0)`. Each coordinate is a number as `I256.parse` allows, and is
+// in nanometres unless it ends in `m`, `km` or `ly`. With a unit it may have a point between two of
+// its digits, but it's refused if it falls between two nanometres. The space after a comma or
+// before a unit may be left out, and no other space is allowed.
 pub fn Position.parse(text: Str) -> Position fails NotAPosition | Overflow {
-  claim (fails NotAPosition) == (spelled_point(text) is none)
-  claim (fails Overflow) == (spelled_point(text) is some((x, y, z)) and not is_in_range(x, y, z))
+  claim succeeds == (spelled_point(text) is some((x, y, z)) and is_in_range(x, y, z))
+  claim (fails NotAPosition) == (spelled_point(text) is none and not is_spelled_too_far(text))
+  claim (fails Overflow) == is_spelled_too_far(text)
   claim if succeeds { spelled_point(text) == some((result.x, result.y, result.z)) }
   claim never panics
   claim terminates
@@ -160,9 +175,11 @@ pub fn Position.parse(text: Str) -> Position fails NotAPosition | Overflow {
   (x_text, y_text, z_text) = split_coordinates(text) else fail NotAPosition {}
 
   // All three are read before an overflow is reported, since a later one may be malformed.
-  coordinates = (parse_coordinate(x_text), parse_coordinate(y_text), parse_coordinate(z_text))
-  (some(x), some(y), some(z)) = coordinates else fail Overflow {}
-  Position { x, y, z }
+  match (parse_coordinate(x_text), parse_coordinate(y_text), parse_coordinate(z_text)) {
+    (:exact(x), :exact(y), :exact(z)) => Position { x, y, z }
+    (:too_far, _, _) | (_, :too_far, _) | (_, _, :too_far) => fail Overflow {}
+    else => fail NotAPosition {}
+  }
 }
 
 // Returns none unless the text has exactly three parts between its brackets.
@@ -177,19 +194,28 @@ fn split_coordinates(text: Str) -> (Str, Str, Str)? {
   (x, y.trim_prefix(" "), z.trim_prefix(" "))
 }
 
-// Returns none for a number that's beyond `max_coordinate`.
-fn parse_coordinate(text: Str) -> Coordinate? fails NotAPosition {
+// What a coordinate of the right form turns out to be.
+type Reading = exact(Coordinate) | between_nanometres | too_far
+
+fn parse_coordinate(text: Str) -> Reading fails NotAPosition {
   claim fails == (lengths.spelled(text) is none)
-  claim if succeeds and lengths.spelled(text) is some(n) {
-    if result is some(read) { read == n } else { n.abs() > max_coordinate }
+  claim if succeeds and lengths.spelled(text) is some(length) {
+    match result {
+      :exact(n) => length.whole_nanometres() == some(n) and not is_too_far(length)
+      :between_nanometres => length.whole_nanometres() is none and not is_too_far(length)
+      :too_far => is_too_far(length)
+    }
   }
 
-  coordinate(lengths.parse(text)) catch e {
+  length = lengths.parse(text) catch e {
     match e {
-      Overflow(_) => none
+      Overflow(_) => return :too_far
       NotANumber(_) => fail NotAPosition {}
     }
   }
+
+  n = Coordinate.of(length.nanometres) else return :too_far
+  if length.is_exact { :exact(n) } else { :between_nanometres }
 }
 
 // Formats such as JSON write a position as its text, and read it as `parse` does.

@@ -358,12 +358,83 @@ test "a length in units is never wrapped, however many digits it has" {
   length = "{each("", "-")}{far} {each("m", "km", "ly")}"
   expect_refused("(0, 0, {length})", out_of_range)
   expect_refused("({length}, 0, km)", not_a_position)
+  expect_refused("({far}.{each("", "5x")} m, 0, 0)", not_a_position)
 }
 
 test "any other unit, or any other space around one, isn't a position" {
   x = each("1e3 m", "km", " km", "-km", "1 KM", "1 nm", "1 k m", "1 m m", "1  km", "1\tm", "1 km ")
   expect_refused("({x}, 0, 0)", not_a_position)
   expect_refused("(0, 0, {x})", not_a_position)
+}
+
+test "a coordinate with a unit may have a point, and is printed and saved in nanometres" {
+  station = "(2500000 ly, 1.5 km, 0)"
+  expect_loads(station, Position(2_500_000 * light_year, 1500 * metre, 0))
+  expect "{Position.parse(station)}" == "(23651826181452000000000000000000, 1500000000000, 0)"
+  expect_loads("(+001.000 km, 1000.0m, 1 km)", Position(kilometre, kilometre, kilometre))
+
+  heron = json.decode<Ship>(`{"name":"Heron","at":"(4.2465 ly, 0.05 m, -7)"}`)
+  expect json.encode(heron) == `{"name":"Heron","at":"(40174991951814367200000000, 50000000, -7)"}`
+}
+
+test "a sign applies to the whole coordinate" {
+  expect_loads("(-0.5 km, -1.25 m, -0.0 ly)", Position(-500_000_000_000, -1_250_000_000, 0))
+}
+
+test "a point needs a unit, and digits on both sides" {
+  x = each("1.0", ".5 km", "-.5 km", "5. km", "5.km", "1.2.3 m", "1.-5 m", "1.+5 m", "1 .5 m")
+  expect_refused("({x}, 0, 0)", not_a_position)
+}
+
+test "any number of digits may follow a point, if they come to whole nanometres" {
+  zeros = "0".repeat(each(0, 1000))
+  expect_loads(
+    "(0.000000001{zeros} m, -0.000000000001{zeros} km, 0.000030517578125{zeros} ly)",
+    Position(1, -1, light_year / 32_768),
+  )
+}
+
+test "a length between two nanometres is refused, and isn't rounded" {
+  fine = each(
+    "0.0000000015 m",
+    "0.0000000000001 km",
+    "0.000000000001 ly",
+    "0.{"9".repeat(100)} m",
+    "1.{"0".repeat(1000)}1 km",
+  )
+
+  expect_refused("({each("", "-")}{fine}, 0, 0)", not_a_position)
+  expect_refused("(0, {fine}, 0)", not_a_position)
+  expect_refused("(0, 0, {fine})", not_a_position)
+  expect_refused("({fine}, 5000000000000 ly, {fine})", out_of_range)
+}
+
+test "the edges of the universe are read in metres, and anything beyond them is reported" {
+  sign = each(1, -1)
+  edge = "{sign * (max_coordinate / metre)}.97102643"  // This lacks the last digit, which is 2.
+  expect_loads("({edge}2 m, 0, 0)", Position(sign * max_coordinate, 0, 0))
+  expect_refused("({edge}3 m, 0, 0)", out_of_range)
+  expect_refused("({edge}2001 m, 0, 0)", out_of_range)
+  expect_refused("({edge}1999 m, 0, 0)", not_a_position)
+}
+
+// Writes digits / 10^places, by putting in a point.
+fn with_point(digits: i128, places: Int) -> Text {
+  padded = "{digits.abs()}".pad_start(places + 1, '0')
+  at = padded.size - places
+  "{if digits < 0 { "-" } else { "" }}{padded[..at]}.{padded[at..]}"
+}
+
+test "a length gives the same coordinate in whichever unit it's written" (seed: u64) {
+  var rng = random.new(seed)
+  n = any_coordinate(edit rng)
+  expect_loads("({n}, {with_point(n, 9)} m, {with_point(n, 12)} km)", Position(n, n, n))
+
+  // A light year divides by 2^15 * 5^11, so this is the finest share that a decimal can give.
+  count = any_coordinate(edit rng) >> 45
+  far = count * (light_year / 1_600_000_000_000)
+  text = "({with_point(count * 625, 15)} ly, {with_point(far, 12)} km, {far})"
+  expect_loads(text, Position(far, far, far))
 }
 
 test "a 256-bit number takes no unit" {
@@ -381,12 +452,22 @@ fn plain_load(save: [u8]) -> Position? {
 }
 
 fn plain_coordinate(text: Str) -> Coordinate? {
+  (scaled, scale) = try plain_length(text)
+  division = try scaled.div_rem_truncated(scale)
+  if division.remainder.is_zero() { Coordinate.of(try division.quotient.to_i128()) } else { none }
+}
+
+// Returns the nanometres as a numerator and a denominator.
+fn plain_length(text: Str) -> (Integer, Integer)? {
   unsigned = text.strip_prefix("-") else text.trim_prefix("+")
-  end = unsigned.bytes.find_where(byte => not byte.is_digit()) else unsigned.size
-  if end == 0 { return none }
-  var n = try plain_unit(unsigned[end..]).map(unit => Integer.from_i128(unit))
-  n = n.mul(try Integer.parse_decimal(unsigned[..end]))
-  Coordinate.of(try (if text.starts_with("-") { n.neg() } else { n }).to_i128())
+  end = unsigned.bytes.find_where(byte => not byte.is_digit() and byte != '.') else unsigned.size
+  parts = unsigned[..end].split('.').list()
+  most_parts = if end == unsigned.size { 1 } else { 2 }
+  if parts.size > most_parts or parts.any(part => part.is_empty()) { return none }
+  unit = Integer.from_i128(try plain_unit(unsigned[end..]))
+  scaled = unit.mul(try Integer.parse_decimal(parts.join("")))
+  scale = Integer.from_int(10).pow(parts.get(1)?.size else 0)
+  (if text.starts_with("-") { scaled.neg() } else { scaled }, scale)
 }
 
 table plain_unit(ending: Str) -> i128? {
@@ -397,9 +478,35 @@ table plain_unit(ending: Str) -> i128? {
   else          => none
 }
 
+// Returns up to `most` digits, which may be none.
+fn any_digits(most: Int, edit rng: random.Rng) -> Text {
+  List.filled_by(rng.between(0, most), _ => "{rng.below(10)}").join("")
+}
+
+test "a decimal in any unit gets the plain reader's answer" (seed: u64) {
+  var rng = random.new(seed)
+  for _ in 0..20 {
+    sign = ["", "+", "-"][rng.below(3)]
+    fraction = "{any_digits(16, edit rng)}{"0".repeat(rng.below(30))}"
+    unit = ["m", " m", "km", " km", "ly", " ly"][rng.below(6)]
+    x = "{sign}{any_digits(32, edit rng)}.{fraction}{unit}"
+    limit = Integer.from_i128(max_coordinate)
+    if plain_coordinate(x) is some(n) {
+      expect_loads("({x}, 0, 0)", Position(n, 0, 0))
+    } else if plain_length(x) is some((scaled, scale))
+        and scaled.abs().compare(limit.mul(scale)) > 0 {
+      expect_refused("({x}, 0, 0)", out_of_range)
+    } else {
+      expect_refused("({x}, 0, 0)", not_a_position)
+    }
+  }
+}
+
 test "a save with a byte changed, added or lost gives what it spells, or is refused" {
   edges = Position(max_coordinate, -7, 1 - max_coordinate)
-  save = json.encode(each("{edges}", "(4000000000000 ly, -15km,+07 m)")).into_bytes()
+  save = json.encode(
+    each("{edges}", "(4000000000000 ly, -15km,+07 m)", "(4.25 ly,-0.000000001m, 7.0 km)")
+  ).into_bytes()
   for at in 0..save.size {
     var edits: List<List<u8>> = [save[..at], save[..at] + save[at + 1..]]
     for byte in concat(["0139+-,() \t\n\".exklmy\\", [0, 0x80, 0xff]]) {
