@@ -312,7 +312,7 @@ pub fn I256.sqrt(self) -> I256 fails NegativeNumber {
 
 // Reads an optional + or -, and then one or more ASCII digits. Like `to_int`, it allows leading
 // zeros, and no spaces or separators.
-pub fn I256.parse(text: Str) -> I256 fails NotANumber | Overflow {
+pub inline fn I256.parse(text: Str) -> I256 fails NotANumber | Overflow {
   claim (fails NotANumber) == (parsed_int(text) is none)
   claim (fails Overflow) == (parsed_int(text) is some(n) and not fits(n))
   claim if succeeds { parsed_int(text) == some(result.value()) }

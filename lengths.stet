@@ -52,13 +52,19 @@ pub spec fn Rounded.stands_for(self, length: Length) -> Bool {
 }
 
 // A length with no unit is in nanometres already, and can't have a point.
-pub fn parse(text: Str) -> Rounded fails NotANumber | Overflow {
+pub inline fn parse(text: Str) -> Rounded fails NotANumber | Overflow {
   claim (fails NotANumber) == (spelled(text) is none)
   claim (fails Overflow)
     == (spelled(text) is some(length) and not length.is_within(-(1 << 127), (1 << 127) - 1))
   claim if succeeds { spelled(text) is some(length) and result.stands_for(length) }
 
-  (number, unit) = split_unit(text) else return Rounded { nanometres: I256.parse(text).to_i128() }
+  // A save has no units, so it's tried that way first, and doesn't pay for looking for them.
+  number = I256.parse(text) catch NotANumber(_) { return parse_with_unit(text) }
+  Rounded { nanometres: number.to_i128() }
+}
+
+fn parse_with_unit(text: Str) -> Rounded fails NotANumber | Overflow {
+  (number, unit) = split_unit(text) else fail NotANumber {}
   (whole, fraction) = number.cut('.')
 
   // The fraction is read first, since it may be malformed even if the whole part overflows.
