@@ -1,18 +1,24 @@
 // Reads a length such as `-1.5 km`, and gives it in nanometres.
 import ./decimal_digits { are_digits }
 import ./i256 { I256, NotANumber, Overflow }
-import ./nanospace { kilometre, light_year, metre }
+import ./nanospace { kilometre, light_year, max_coordinate, metre }
+
+part proofs/lengths
 
 // A length of `scaled` / `scale` nanometres, which may fall between two whole ones.
 pub spec data Length { scaled: Int, scale: Int }
 
 pub spec fn Length.whole_nanometres(self) -> Int? {
+  claim if result is some(n) { @scaled == n * @scale and @scale > 0 }
+
   if @scale > 0 and @scaled % @scale == 0 { @scaled / @scale } else { none }
 }
 
 pub spec fn Length.is_within(self, low: Int, high: Int) -> Bool {
   low * @scale <= @scaled <= high * @scale
 }
+
+pub spec fn Length.fits_in_i128(self) -> Bool { @is_within(-(1 << 127), (1 << 127) - 1) }
 
 // The length that a text spells, however long or fine it is, or none if the text has the wrong
 // form.
@@ -44,19 +50,19 @@ spec fn spelled_in(number: [u8], unit: Int) -> Length? {
 // A length that's rounded away from zero, so that it's beyond a limit whenever the true one is.
 pub data Rounded { nanometres: i128, is_exact: Bool = true }
 
-pub spec fn Rounded.stands_for(self, length: Length) -> Bool {
-  excess = @nanometres * length.scale - length.scaled
-  @is_exact == (excess == 0)
-    and excess.abs() < length.scale
-    and if length.scaled < 0 { excess <= 0 } else { excess >= 0 }
+pub spec fn Length.rounds_to(self, nanometres: Int, is_exact: Bool) -> Bool {
+  excess = nanometres * @scale - @scaled
+  is_exact == (excess == 0)
+    and if @scaled < 0 { -@scale < excess <= 0 } else { 0 <= excess < @scale }
 }
 
 // A length with no unit is in nanometres already, and can't have a point.
 pub inline fn parse(text: Str) -> Rounded fails NotANumber | Overflow {
   claim (fails NotANumber) == (spelled(text) is none)
-  claim (fails Overflow)
-    == (spelled(text) is some(length) and not length.is_within(-(1 << 127), (1 << 127) - 1))
-  claim if succeeds { spelled(text) is some(length) and result.stands_for(length) }
+  claim (fails Overflow) == (spelled(text) is some(length) and not length.fits_in_i128())
+  claim if succeeds {
+    spelled(text) is some(length) and length.rounds_to(result.nanometres, result.is_exact)
+  }
 
   // A save has no units, so it's tried that way first, and doesn't pay for looking for them.
   number = I256.parse(text) catch NotANumber(_) { return parse_with_unit(text) }
@@ -65,6 +71,17 @@ pub inline fn parse(text: Str) -> Rounded fails NotANumber | Overflow {
 
 fn parse_with_unit(text: Str) -> Rounded fails NotANumber | Overflow {
   (number, unit) = split_unit(text) else fail NotANumber {}
+  parse_in(number, unit)
+}
+
+fn parse_in(number: Str, unit: Unit) -> Rounded fails NotANumber | Overflow {
+  claim (fails NotANumber) == (spelled_in(number, unit) is none)
+  claim (fails Overflow) == (spelled_in(number, unit) is some(length) and not length.fits_in_i128())
+  claim if succeeds {
+    spelled_in(number, unit) is some(length)
+      and length.rounds_to(result.nanometres, result.is_exact)
+  }
+
   (whole, fraction) = number.cut('.')
 
   // The fraction is read first, since it may be malformed even if the whole part overflows.
@@ -76,6 +93,15 @@ fn parse_with_unit(text: Str) -> Rounded fails NotANumber | Overflow {
 
   // The sign is taken from the text, since the whole part of `-0.5` has none.
   extra = if whole.starts_with("-") { -rest.nanometres } else { rest.nanometres }
+  proof if fraction is some(digits) {
+    parts_add_up(whole, digits, unit, rest.nanometres, rest.is_exact)
+  }
+
+  proof if parsed_int(whole) is some(count) and spelled_in(number, unit) is some(length) {
+    a_unit_only_lengthens(count, unit)
+    rounding_hides_nothing(length, count * unit + extra, rest.is_exact)
+  }
+
   total = I256.parse(whole).mul(I256(unit)).add(I256(extra))
   Rounded { nanometres: total.to_i128(), is_exact: rest.is_exact }
 }
@@ -84,6 +110,9 @@ type Unit = i128 where metre <= it <= light_year
 
 // Returns the text before the unit and its space, and the unit's length.
 fn split_unit(text: Str) -> (Str, Unit)? {
+  claim (result is none) == (number_and_unit(text) is none)
+  claim if result is some((number, unit)) { number_and_unit(text) == some((number.bytes, unit)) }
+
   // `km` has to be tried before `m`, since it ends with it.
   if text.strip_suffix("km") is some(rest) { return (rest.trim_suffix(" "), kilometre) }
   if text.strip_suffix("m") is some(rest) { return (rest.trim_suffix(" "), metre) }
@@ -91,22 +120,28 @@ fn split_unit(text: Str) -> (Str, Unit)? {
   none
 }
 
-// Returns the share of a unit that the digits after a point stand for. It works back from the last
-// digit, dividing by ten each time, so the total stays within one unit however many there are.
+// The share of a unit that the digits after a point stand for.
+spec fn share(digits: [u8], unit: Int) -> Length {
+  Length { scaled: value_of_digits(digits, 10) * unit, scale: pow10(digits.size) }
+}
+
+// Works that out from the last digit to the first, dividing by ten each time, so that the total
+// stays within one unit however many digits there are.
 fn fraction_of(unit: Unit, digits: [u8]) -> Rounded fails NotANumber {
   claim fails == (digits.is_empty() or not are_digits(digits))
   claim if succeeds { 0 <= result.nanometres <= unit }
   claim if succeeds {
-    result.stands_for(Length {
-      scaled: value_of_digits(digits, 10) * unit,
-      scale: pow10(digits.size),
-    })
+    share(digits, unit).rounds_to(result.nanometres, result.is_exact)
   }
 
   if digits.is_empty() { fail NotANumber {} }
   var nanometres = i128(0), is_exact = true
-  for byte in reverse digits {
+  for at, byte in reverse digits {
+    invariant 0 <= nanometres <= unit and are_digits(digits[at..])
+    invariant share(digits[at..], unit).rounds_to(nanometres, is_exact)
+
     if not byte.is_digit() { fail NotANumber {} }
+    proof digit_goes_in_front(digits[at..], unit, nanometres, is_exact)
     tenths = i128(byte - '0') * unit + nanometres
     nanometres = (tenths + 9) / 10
     is_exact = is_exact and nanometres * 10 == tenths

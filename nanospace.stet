@@ -112,7 +112,11 @@ pub spec fn is_spelled_too_far(text: [u8]) -> Bool {
   spelled_lengths(text) is some((x, y, z)) and (is_too_far(x) or is_too_far(y) or is_too_far(z))
 }
 
-spec fn is_too_far(length: Length) -> Bool { not length.is_within(-max_coordinate, max_coordinate) }
+spec fn is_too_far(length: Length) -> Bool {
+  claim if length.whole_nanometres() is some(n) { result == (n.abs() > max_coordinate) }
+
+  not length.is_within(-max_coordinate, max_coordinate)
+}
 
 spec fn spelled_lengths(text: [u8]) -> (Length, Length, Length)? {
   (x, y, z) = try coordinate_texts(text)
@@ -212,6 +216,10 @@ fn parse_coordinate(text: Str) -> Reading fails NotAPosition {
       Overflow(_) => return :too_far
       NotANumber(_) => fail NotAPosition {}
     }
+  }
+
+  proof if lengths.spelled(text) is some(exact) {
+    lengths.rounding_hides_nothing(exact, length.nanometres, length.is_exact)
   }
 
   n = Coordinate.of(length.nanometres) else return :too_far

@@ -1,7 +1,7 @@
 // How the value of a run of digits follows from those of its words and groups.
 part of decimal_digits
 
-proof fn digits_split(digits: [u8], at: Int) {
+pub proof fn digits_split(digits: [u8], at: Int) {
   require 0 <= at <= digits.size
   decreases digits.size
 
