@@ -14,6 +14,10 @@ pub spec fn Length.whole_nanometres(self) -> Int? {
   if @scale > 0 and @scaled % @scale == 0 { @scaled / @scale } else { none }
 }
 
+pub spec fn Length.is_same_as(self, other: Length) -> Bool {
+  @scale > 0 and other.scale > 0 and @scaled * other.scale == other.scaled * @scale
+}
+
 pub spec fn Length.is_within(self, low: Int, high: Int) -> Bool {
   low * @scale <= @scaled <= high * @scale
 }

@@ -259,6 +259,52 @@ internal proof fn text_spells_its_point(x: Int, y: Int, z: Int) {
   claim spelled_point(position_text(x, y, z)) == some((x, y, z))
 }
 
+// Three whole numbers are read as nanometres, just as they were before there were units.
+pub proof fn plain_text_is_in_nanometres(text: Str, x: Int, y: Int, z: Int) {
+  require coordinate_texts(text) is some((x_text, y_text, z_text))
+    and (parsed_int(x_text), parsed_int(y_text), parsed_int(z_text)) == (some(x), some(y), some(z))
+  require is_in_range(x, y, z)
+
+  claim Position.read(text) is some(p) and p.x == x and p.y == y and p.z == z
+}
+
+// Texts that spell the same lengths give the same position, or are both refused.
+pub proof fn units_make_no_difference(one: Str, other: Str) {
+  require spelled_lengths(one) is some((x, y, z))
+    and spelled_lengths(other) is some((a, b, c))
+    and x.is_same_as(a)
+    and y.is_same_as(b)
+    and z.is_same_as(c)
+
+  claim Position.read(one) == Position.read(other)
+
+  if spelled_lengths(one) is some((x, y, z)) and spelled_lengths(other) is some((a, b, c)) {
+    lengths.same_lengths_are_as_whole(x, a)
+    lengths.same_lengths_are_as_whole(y, b)
+    lengths.same_lengths_are_as_whole(z, c)
+  }
+}
+
+// Each unit is the package's own. This isn't stated in terms of `spelled_point`, so it would catch
+// a mistake in that too.
+pub proof fn units_are_the_constants(text: Str, x: Int, y: Int, z: Int) {
+  require text.bytes
+    == "(" + signed_decimal(x) + " ly, " + signed_decimal(y) + " km, " + signed_decimal(z) + " m)"
+  require is_in_range(x * light_year, y * kilometre, z * metre)
+
+  claim Position.read(text) is some(p)
+    and p.x == x * light_year
+    and p.y == y * kilometre
+    and p.z == z * metre
+
+  prove coordinate_texts(text)
+    == some((signed_decimal(x) + " ly", signed_decimal(y) + " km", signed_decimal(z) + " m"))
+
+  lengths.whole_units_are_spelled(x)
+  lengths.whole_units_are_spelled(y)
+  lengths.whole_units_are_spelled(z)
+}
+
 // Returns the square of the distance, in square nanometres.
 pub inline fn Position.squared_distance(self, other: Position) -> I256 {
   claim result.value() == exact_squared_distance(self, other)

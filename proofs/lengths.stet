@@ -48,3 +48,18 @@ proof fn a_unit_only_lengthens(count: Int, unit: Int) {
   claim if count < 0 { count * unit <= count } else { count * unit >= count }
   claim if count == 0 { count * unit == 0 }
 }
+
+pub proof fn same_lengths_are_as_whole(one: Length, other: Length) {
+  require one.is_same_as(other)
+
+  claim one.whole_nanometres() == other.whole_nanometres()
+
+  if one.whole_nanometres() is some(n) { prove other.scaled == n * other.scale }
+  if other.whole_nanometres() is some(n) { prove one.scaled == n * one.scale }
+}
+
+pub proof fn whole_units_are_spelled(n: Int) {
+  claim spelled(signed_decimal(n) + " ly") == some(Length { scaled: n * light_year, scale: 1 })
+  claim spelled(signed_decimal(n) + " km") == some(Length { scaled: n * kilometre, scale: 1 })
+  claim spelled(signed_decimal(n) + " m") == some(Length { scaled: n * metre, scale: 1 })
+}
