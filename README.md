@@ -32,7 +32,7 @@ Coordinates are i128s, in nanometres, and `metre`, `kilometre` and `light_year` 
 | Call | What it returns | It fails with |
 |-|-|-|
 | `Position(x, y, z)` | A position, with the fields `x`, `y` and `z` | `Overflow` |
-| `Position.parse(text)` | The position that text such as `(1, -2, 0)` spells | `NotAPosition`, `Overflow` |
+| `Position.parse(text)` | The position that text such as `(1, -2, 0)` or `(4.2 ly, 1.5 km, 0)` spells | `NotAPosition`, `Overflow` |
 | `p.moved_by(dx, dy, dz)` | Another position | `Overflow` |
 | `p.squared_distance(q)` | An I256, in square nanometres | |
 | `p.nearer(a, b)` | `:first`, `:second` or `:tie` | |
@@ -92,7 +92,24 @@ fn main() {
 }
 ```
 
-`Position.parse` allows a plus sign, leading zeros and `-0`, and the space after a comma may be left out. No other space is allowed, and nothing may come before or after the brackets. Text of any other form fails with `NotAPosition`, even if it's out of range too. Text of the right form fails with `Overflow` if a coordinate is beyond `max_coordinate`. A JSON string is read in the same way, and `json.decode` fails with its own `json.Error` for those texts and for all other JSON.
+`Position.parse` allows a plus sign, leading zeros and `-0`, and the space after a comma may be left out. A coordinate may also have a unit, as below. No other space is allowed, and nothing may come before or after the brackets. Text of any other form fails with `NotAPosition`, even if it's out of range too. Text of the right form fails with `Overflow` if a coordinate is beyond `max_coordinate`. A JSON string is read in the same way, and `json.decode` fails with its own `json.Error` for those texts and for all other JSON.
+
+## Writing a position in units
+When a position is read, from its text or from JSON, each coordinate may end in `m`, `km` or `ly`, for a `metre`, a `kilometre` or a `light_year`. One with no unit is in nanometres. Positions are always printed and saved in nanometres, and `I256.parse` takes no unit.
+
+```stet
+import game/nanospace { Position }
+
+fn main() {
+  station = Position.parse("(2500000 ly, 1.5 km, 0)")
+  Console.print("{station}")  // (23651826181452000000000000000000, 1500000000000, 0)
+}
+```
+
+- A unit is in lower case, and comes after one space or none.
+- A coordinate with a unit may have a decimal point, with one or more digits on each side. One without a unit may not. There are no exponents or separators.
+- A sign applies to the whole coordinate, so `-0.5 km` is 500 m below zero.
+- Nothing is rounded. A length that falls between two nanometres, such as `0.0000000015 m`, fails with `NotAPosition`, or with `Overflow` if the position is also beyond the universe. Up to 9 digits after the point always give whole nanometres in `m`, 12 in `km` and 11 in `ly`, and more are read if they do too.
 
 ## Integers
 An I256 runs from -2^255 to 2^255 - 1, in two's complement. Compare them with `==` and `<`, and print one with `"{n}"`. In JSON it's a decimal string. The i256 module has the constants `zero`, `one`, `min_value` and `max_value`, and the four failures below. Nothing wraps around, and a failure passes up to your caller unless you catch it.
@@ -144,7 +161,8 @@ These are proved for every input, of the tuned code itself, against unbounded in
 - `"{n}"` is a number's decimal digits with no leading zeros, after a minus sign if it's negative. It reads back as the same number, and so does its JSON.
 - A position is made or moved exactly as asked, and is refused just when it would be out of range. The range is at least four trillion light years either side of `origin`, which is at zero.
 - `"{p}"` is a position's three coordinates in the form above. Every position reads back from its text, and from its JSON, as the same position.
-- `Position.parse` returns the position that its text spells, so nothing is wrapped or clamped. It fails with `NotAPosition` exactly when the text has the wrong form, and with `Overflow` exactly when it has the right form and is out of range. A JSON string gives the position that it spells, and is refused just when `parse` would fail. No JSON gives a position outside the universe.
+- `Position.parse` returns the position that its text spells, in any units and with any number of digits, so nothing is wrapped, clamped or rounded. It fails with `Overflow` exactly when the text has the right form and is out of range, even by less than a nanometre. Otherwise it fails with `NotAPosition` exactly when the text has the wrong form, or a coordinate falls between two nanometres. A JSON string gives the position that it spells, and is refused just when `parse` would fail. No JSON gives a position outside the universe.
+- Text with no units is read in nanometres, as it always was. Texts that spell the same lengths give the same position, whichever units they use, or are both refused.
 - `squared_distance` is exact. `nearer` names the nearer ship, and says `:tie` just when the distances are equal, whether or not the estimate decided. The order in which the ships are listed never decides it, and a ship that's a nanometre nearer along one axis, and no farther along the others, always wins.
 - `distance` is the true distance rounded up, and `is_within` is exact. A target is within a range exactly when its distance is at most that range, and exactly when a step of that length lands on it.
 - `moved_toward` gives the position that's described above, and fails exactly when the step is negative. A ship never moves farther than its step, and never passes its target along any axis. Until it's there, any step above zero brings it strictly nearer by the true distance, and repeating that step gets it there.
@@ -158,6 +176,6 @@ The proofs are about the source. They rely on the compiler and on the standard l
 These are only tested:
 - That answers agree with arithmetic that works one bit at a time (bit_model.tests), and with the package's plain code from before it was tuned (plain*.tests), on generated numbers and on edge cases. These tests are a second opinion on the claims.
 - That a number's or a position's JSON is its text in quotes, which other JSON is refused for a number, that JSON other than a string is refused for a position, and the wording of the failures.
-- That records and lists which hold positions are saved and loaded. test/saved_fleet.sh does that for 10,000 ships, in a game that imports the package.
-- The lengths of `metre`, `kilometre` and `light_year`.
+- That records and lists which hold positions are saved and loaded. test/saved_fleet.sh does that for 10,000 ships, in a game that imports the package. It also loads 10,000 that are written in units, and lengths of ten million digits and more.
+- The lengths of `metre`, `kilometre` and `light_year`, and how many digits after a point each always allows.
 - Speed, and optimized builds. test/full_size.sh checks bench/main.stet's totals, and that it finishes in five seconds. test/flight_load.sh checks bench/flight.stet's totals, and that its two halves take no more than ten seconds of processor time. test/game_load.sh and test/unusual_load.sh check the other benchmarks' totals, but not their times. test/edges.sh compares an optimized build's arithmetic, overflows and divisions by zero with the standard library's big integers.

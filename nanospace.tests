@@ -394,6 +394,13 @@ test "any number of digits may follow a point, if they come to whole nanometres"
   )
 }
 
+test "9 digits after the point are always whole nanometres in m, 12 in km and 11 in ly" {
+  expect_loads(
+    "({with_point(1, 9)} m, {with_point(1, 12)} km, {with_point(1, 11)} ly)",
+    Position(1, 1, 94_607_304_725_808),
+  )
+}
+
 test "a length between two nanometres is refused, and isn't rounded" {
   fine = each(
     "0.0000000015 m",
