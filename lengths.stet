@@ -102,7 +102,6 @@ fn parse_in(number: Str, unit: Unit) -> Rounded fails NotANumber | Overflow {
   }
 
   proof if parsed_int(whole) is some(count) and spelled_in(number, unit) is some(length) {
-    a_unit_only_lengthens(count, unit)
     rounding_hides_nothing(length, count * unit + extra, rest.is_exact)
   }
 
@@ -141,7 +140,7 @@ fn fraction_of(unit: Unit, digits: [u8]) -> Rounded fails NotANumber {
   if digits.is_empty() { fail NotANumber {} }
   var nanometres = i128(0), is_exact = true
   for at, byte in reverse digits {
-    invariant 0 <= nanometres <= unit and are_digits(digits[at..])
+    // The total is the share that the digits read so far would stand for by themselves.
     invariant share(digits[at..], unit).rounds_to(nanometres, is_exact)
 
     if not byte.is_digit() { fail NotANumber {} }

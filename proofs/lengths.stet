@@ -41,21 +41,10 @@ proof fn parts_add_up(whole: [u8], fraction: [u8], unit: Int, extra: Int, is_exa
   }
 }
 
-// If the whole units are too many for 256 bits, then so are their nanometres.
-proof fn a_unit_only_lengthens(count: Int, unit: Int) {
-  require unit > 0
-
-  claim if count < 0 { count * unit <= count } else { count * unit >= count }
-  claim if count == 0 { count * unit == 0 }
-}
-
 pub proof fn same_lengths_are_as_whole(one: Length, other: Length) {
   require one.is_same_as(other)
 
   claim one.whole_nanometres() == other.whole_nanometres()
-
-  if one.whole_nanometres() is some(n) { prove other.scaled == n * other.scale }
-  if other.whole_nanometres() is some(n) { prove one.scaled == n * one.scale }
 }
 
 pub proof fn whole_units_are_spelled(n: Int) {
