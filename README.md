@@ -151,31 +151,37 @@ These times are for native builds. Built as JavaScript, the package gives the sa
     stet build bench/game.stet -o tmp/game && tmp/game
 
 ## What's proved, and what's only tested
-These are proved for every input, of the tuned code itself, against unbounded integers:
+These are proved for every input:
 - `add`, `sub`, `mul`, `neg`, `abs` and conversion to and from i128 give the exact answer if it fits, and fail if it doesn't. `product` and `mul_wide` are always exact.
 - `==` and `<` compare I256s by their values, and `limbs` and `from_limbs` are in two's complement.
 - `div_rem`, `div` and `rem` give the exact quotient, rounded toward zero, and its remainder. Quotient times divisor plus remainder gives back the dividend, and the remainder is smaller in magnitude than the divisor.
 - A division fails with `DivisionByZero` exactly when the divisor is zero. `div` and `div_rem` fail with `Overflow` exactly when the quotient doesn't fit.
 - `sqrt` gives the largest whole number whose square isn't more than its input, and fails exactly when that's negative.
-- `I256.parse` returns the number that its text spells. It fails with `NotANumber` exactly when the text isn't an optional sign and digits, and with `Overflow` exactly when it is and the number doesn't fit.
+- `I256.parse` returns the number that its text spells. It fails with `NotANumber` exactly when the text isn't an optional sign and digits, and with `Overflow` exactly when the text spells a number that doesn't fit.
 - `"{n}"` is a number's decimal digits with no leading zeros, after a minus sign if it's negative. It reads back as the same number, and so does its JSON.
 - A position is made or moved exactly as asked, and is refused just when it would be out of range. The range is at least four trillion light years either side of `origin`, which is at zero.
 - `"{p}"` is a position's three coordinates in the form above. Every position reads back from its text, and from its JSON, as the same position.
-- `Position.parse` returns the position that its text spells, in any units and with any number of digits, so nothing is wrapped, clamped or rounded. It fails with `Overflow` exactly when the text has the right form and is out of range, even by less than a nanometre. Otherwise it fails with `NotAPosition` exactly when the text has the wrong form, or a coordinate falls between two nanometres. A JSON string gives the position that it spells, and is refused just when `parse` would fail. No JSON gives a position outside the universe.
+- `Position.parse` returns exactly the position that its text spells, in any units and with any number of digits. Nothing is wrapped, clamped or rounded.
+- `Position.parse` fails in just three cases, and the first that applies decides the failure. Text of the wrong form is `NotAPosition`. A coordinate that's out of range, even by less than a nanometre, is `Overflow`. A coordinate between two nanometres is `NotAPosition`.
+- A JSON string gives the same position as `Position.parse` would, and is refused just when that would fail. No JSON gives a position outside the universe.
 - Text with no units is read in nanometres, as it always was. Texts that spell the same lengths give the same position, whichever units they use, or are both refused.
 - `squared_distance` is exact. `nearer` names the nearer ship, and says `:tie` just when the distances are equal, whether or not the estimate decided. The order in which the ships are listed never decides it, and a ship that's a nanometre nearer along one axis, and no farther along the others, always wins.
 - `distance` is the true distance rounded up, and `is_within` is exact. A target is within a range exactly when its distance is at most that range, and exactly when a step of that length lands on it.
 - `moved_toward` gives the position that's described above, and fails exactly when the step is negative. A ship never moves farther than its step, and never passes its target along any axis. Until it's there, any step above zero brings it strictly nearer by the true distance, and repeating that step gets it there.
-- `passes_within` is true exactly when the point at some fraction of the way along the leg is within range, however fine the fraction. It gives the same answer whichever way the leg is flown.
+- `passes_within` is true exactly when some point of the leg is within range, even one between whole nanometres. It gives the same answer whichever way the leg is flown.
 - None of the calls in the tables above panics, and nor does writing a number or a position. Division, roots, measuring, range checks, steps, printing and parsing always finish. A build still keeps a few checks at run time, which no input can trip. `stet add` counts those, but your program can call the package and still say `must not panic` and `must terminate`, as test/no_panics.sh does.
+
+Those rules share two gaps. The ones about JSON are proved for a single number or position, so saving and loading a whole ship or fleet is only tested. The ones about units take `metre`, `kilometre` and `light_year` as given, so it's only tested that those are the right lengths.
 
 The compiler also checks that arithmetic, roots, parsing, measuring and comparing distances, range checks and steps allocate nothing. It doesn't check that for JavaScript, and to have it checked in your own build, put `claim never allocates` on your function. Printing a number or a position does allocate its text.
 
 The proofs are about the source. They rely on the compiler and on the standard library's own claims, and they assume that memory doesn't run out. Your program's first `stet prove` or release checks a few of them again, which takes about ten seconds.
 
-These are only tested:
+These are only tested too:
 - That answers agree with arithmetic that works one bit at a time (bit_model.tests), and with the package's plain code from before it was tuned (plain*.tests), on generated numbers and on edge cases. These tests are a second opinion on the claims.
-- That a number's or a position's JSON is its text in quotes, which other JSON is refused for a number, that JSON other than a string is refused for a position, and the wording of the failures.
-- That records and lists which hold positions are saved and loaded. test/saved_fleet.sh does that for 10,000 ships, in a game that imports the package. It also loads 10,000 that are written in units, and lengths of ten million digits and more.
-- The lengths of `metre`, `kilometre` and `light_year`, and how many digits after a point each always allows.
+- That a number's or a position's JSON is its text in quotes, and that other kinds of JSON are refused.
+- Which JSON strings are refused for a number.
+- The wording of the failures.
+- Large saves. test/saved_fleet.sh saves and loads 10,000 ships, in a game that imports the package. It also loads 10,000 that are written in units, and lengths of ten million digits and more.
+- How many digits after a point each unit always allows.
 - Speed, and optimized builds. test/full_size.sh checks bench/main.stet's totals, and that it finishes in five seconds. test/flight_load.sh checks bench/flight.stet's totals, and that its two halves take no more than ten seconds of processor time. test/game_load.sh and test/unusual_load.sh check the other benchmarks' totals, but not their times. test/edges.sh compares an optimized build's arithmetic, overflows and divisions by zero with the standard library's big integers.
