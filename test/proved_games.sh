@@ -1,0 +1,91 @@
+#!/bin/sh
+# Releases and runs games whose own claims rest on the package's laws. A game proves those again,
+# without the package's saved proofs, so it can fail even though the package's release passes.
+set -e
+
+package=$PWD
+folder=$(mktemp -d)
+trap 'rm -r "$folder"' EXIT
+
+# Releases the game on standard input as a new project, and leaves the shell in its folder.
+release() {
+  mkdir "$folder/$1"
+  cd "$folder/$1"
+  stet new . tool empty
+  stet add "$package" game/nanospace
+  cat > src/main.stet
+  stet release
+}
+
+expect_output() {
+  expected=$1
+  shift
+  out/main "$@" > output
+  printf "$expected" | diff - output
+}
+
+release tick <<'END'
+import game/nanospace { Position, kilometre }
+
+fn tick(ship: Position, target: Position) -> Position {
+  claim if succeeds { ship.is_within(result, kilometre) }
+
+  proof nanospace.no_move_exceeds_its_step(ship, target, kilometre)
+  ship.moved_toward(target, kilometre)
+}
+
+fn main() {
+  for arg in Env.args() { Console.print("{tick(nanospace.origin, Position.parse("{arg}"))}") }
+}
+END
+expect_output '(1000000000000, 0, 0)\n' '(3 km, 0, 0)'
+
+release agree <<'END'
+import game/nanospace { Position }
+
+fn agree(a: Str, b: Str) -> Bool {
+  claim if a == "(1 km, 0, 0)" and b == "(1000 m, 0, 0)" { result }
+
+  proof if a == "(1 km, 0, 0)" and b == "(1000 m, 0, 0)" { nanospace.units_make_no_difference(a, b) }
+  Position.read(a) == Position.read(b)
+}
+
+fn main() { for a in Env.args() { for b in Env.args() { Console.print("{agree("{a}", "{b}")}") } } }
+END
+expect_output 'true\ntrue\ntrue\ntrue\n' '(1 km, 0, 0)' '(1000 m, 0, 0)'
+
+release load <<'END'
+import game/nanospace { Position, light_year }
+
+fn load(text: Str, x: Int) -> Position? {
+  spec is_x = 0 <= x <= 1000 and text.bytes
+    == "(" + signed_decimal(x) + " ly, " + signed_decimal(0) + " km, " + signed_decimal(0) + " m)"
+
+  claim if is_x { result is some(p) and p.x == x * light_year }
+
+  proof if is_x { nanospace.units_are_the_constants(text, x, 0, 0) }
+  Position.read(text)
+}
+
+fn main() {
+  for arg in Env.args() { Console.print("{load("{arg}", Env.args().size) is none}") }
+}
+END
+expect_output 'false\n' '(1 ly, 0 km, 0 m)'
+
+# This game's claim speaks of a distance, though its code never works one out.
+release dock <<'END'
+import game/nanospace { Position, kilometre }
+
+fn can_dock(ship: Position, station: Position) -> Bool {
+  claim result == (station.distance(ship) <= kilometre)
+
+  proof nanospace.range_agrees_with_distance(ship, station, kilometre)
+  ship.is_within(station, kilometre)
+}
+
+fn main() {
+  for arg in Env.args() { Console.print("{can_dock(Position.parse("{arg}"), nanospace.origin)}") }
+}
+END
+expect_output 'true\nfalse\n' '(1 km, 0, 0)' '(1 km, 1, 0)'
