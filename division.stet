@@ -13,9 +13,15 @@ type Shift = Int where 0 <= it < 64
 
 // `leading` is the top limb after normalising.
 type Divisor { number: U256, length: Length, shift: Shift, leading: u64 }
-  claim @length >= 2 and @leading >= 1 << 63
-  claim 0 < @number.value() < raised(1, @length)
-  claim leads(@leading, @number.value() << @shift, @length)
+
+// This isn't a claim on the type, since a game's release only proves one of those if the game runs
+// code that makes the type. A game that never divides couldn't then rely on a law about distances.
+spec fn Divisor.is_normalised(self) -> Bool {
+  @length >= 2
+    and @leading >= 1 << 63
+    and 0 < @number.value() < raised(1, @length)
+    and leads(@leading, @number.value() << @shift, @length)
+}
 
 // Whether `top` is the number without its lowest `length` - 1 limbs.
 spec fn leads(top: Int, number: Int, length: Int) -> Bool {
@@ -105,7 +111,7 @@ pub inline fn divide_short(x: U256, divisor: u64, length: Length) -> (U256, u64)
 inline fn normalise(number: U256, length: Length) -> Divisor {
   require length >= 2
   proved require raised(1, length - 1) <= number.value() < raised(1, length)
-  claim result.number == number and result.length == length
+  claim result.number == number and result.length == length and result.is_normalised()
 
   shift = number.limb(length - 1).leading_zeros()
   leading = shifted_limb(number, length - 1, shift)
@@ -125,7 +131,7 @@ inline fn top_bits(limb: u64, count: Shift) -> u64 { (limb >> 1) >> (63 - count)
 // Divides a number that's no longer than the divisor, and returns the quotient and the remainder.
 // The quotient has at most `shift` + 1 bits, and a small guess is seldom wrong.
 inline fn Divisor.first_step(self, part: U256) -> (u64, U256) {
-  proved require part.value() < raised(1, @length)
+  proved require @is_normalised(), part.value() < raised(1, @length)
   claim is_division(part.value(), @number.value(), result.0, result.1.value())
 
   top = top_bits(part.limb(@length - 1), @shift)
@@ -138,7 +144,7 @@ inline fn Divisor.first_step(self, part: U256) -> (u64, U256) {
 // Divides the last step's remainder, with another limb brought down after it. This guess is too
 // large about as often as not, so its first correction takes no branch.
 inline fn Divisor.next_step(self, part: U256) -> (u64, U256) {
-  proved require @length < 4 and part.value() < @number.value() << 64
+  proved require @is_normalised(), @length < 4 and part.value() < @number.value() << 64
   claim is_division(part.value(), @number.value(), result.0, result.1.value())
 
   top = shifted_limb(part, @length, @shift)
@@ -154,7 +160,7 @@ inline fn Divisor.next_step(self, part: U256) -> (u64, U256) {
 }
 
 inline fn Divisor.attempt(self, part: U256, guess: u64) -> Attempt {
-  proved require @is_close(part.value() - guess * @number.value())
+  proved require @is_normalised(), @is_close(part.value() - guess * @number.value())
   claim @can_settle(result) and @dividend(result) == part.value()
 
   (multiple, multiple_top) = @number.mul_by_limb(guess, @length)
@@ -165,7 +171,7 @@ inline fn Divisor.attempt(self, part: U256, guess: u64) -> Attempt {
 
 // If the guess is too large, this takes 1 from it and adds the divisor back.
 inline fn Divisor.correct(self, last: Attempt) -> Attempt {
-  proved require @can_settle(last)
+  proved require @is_normalised(), @can_settle(last)
   claim @can_settle(result) and @dividend(result) == @dividend(last)
   claim if last.sign != 0 { result.guess == last.guess - 1 }
 
@@ -176,7 +182,7 @@ inline fn Divisor.correct(self, last: Attempt) -> Attempt {
 
 // Corrects the guess until it's right, and returns it with the remainder.
 inline fn Divisor.settle(self, first: Attempt) -> (u64, U256) {
-  proved require @can_settle(first)
+  proved require @is_normalised(), @can_settle(first)
   claim is_division(@dividend(first), @number.value(), result.0, result.1.value())
 
   var last = first

@@ -39,7 +39,7 @@ proof fn shifted_limbs_lead(number: U256, length: Length, shift: Shift) {
 
 // So are those of `next_step`, whose number is a limb longer but too small to be shifted out of it.
 proof fn Divisor.longer_part_leads(self, part: U256) {
-  require @length < 4, part.value() < @number.value() << 64
+  require @is_normalised(), @length < 4, part.value() < @number.value() << 64
 
   spec top = shifted_limb(part, @length, @shift)
 
@@ -59,7 +59,7 @@ proof fn Divisor.longer_part_leads(self, part: U256) {
 
 // The guess is the leading limbs' quotient, or else a smaller one that's known not to be too small.
 proof fn Divisor.guess_is_close(self, part: Int, top: Int, guess: u64) {
-  require part >= 0, leads(top, part << @shift, @length)
+  require @is_normalised(), part >= 0, leads(top, part << @shift, @length)
   require guess * @leading <= top
   require top < (guess + 1) * @leading or part < (guess + 1) * @number.value()
 
