@@ -259,8 +259,12 @@ internal proof fn text_spells_its_point(x: Int, y: Int, z: Int) {
   claim spelled_point(position_text(x, y, z)) == some((x, y, z))
 }
 
+// The next three laws limit a text's size, since a proof's text could be of any length. Every text
+// that a program can hold is within that limit.
+
 // Three whole numbers are read as nanometres, just as they were before there were units.
 pub proof fn plain_text_is_in_nanometres(text: Str, x: Int, y: Int, z: Int) {
+  require text.size <= Size.max_items()
   require coordinate_texts(text) is some((x_text, y_text, z_text))
     and (parsed_int(x_text), parsed_int(y_text), parsed_int(z_text)) == (some(x), some(y), some(z))
   require is_in_range(x, y, z)
@@ -270,6 +274,7 @@ pub proof fn plain_text_is_in_nanometres(text: Str, x: Int, y: Int, z: Int) {
 
 // Texts that spell the same lengths give the same position, or are both refused.
 pub proof fn units_make_no_difference(one: Str, other: Str) {
+  require one.size <= Size.max_items(), other.size <= Size.max_items()
   require spelled_lengths(one) is some((x, y, z))
     and spelled_lengths(other) is some((a, b, c))
     and x.is_same_as(a)
@@ -288,6 +293,7 @@ pub proof fn units_make_no_difference(one: Str, other: Str) {
 // Each unit is the package's own. This isn't stated in terms of `spelled_point`, so it would catch
 // a mistake in that too.
 pub proof fn units_are_the_constants(text: Str, x: Int, y: Int, z: Int) {
+  require text.size <= Size.max_items()
   require text.bytes
     == "(" + signed_decimal(x) + " ly, " + signed_decimal(y) + " km, " + signed_decimal(z) + " m)"
   require is_in_range(x * light_year, y * kilometre, z * metre)
