@@ -34,6 +34,8 @@
 13. A game that forbids panics and endless loops can make every call.
 14. Every text and save that loaded before there were units loads as the same position.
 15. A length gives the same coordinate in whichever unit it's written.
+16. A game can rely on any public law in its own proofs, and be released. The public laws are the
+    `pub proof fn`s of the modules that a game can import, nanospace and i256.
 
 ## Other rules
 - Decimal text may have a plus sign and any number of leading zeros, and `-0` is zero. Spaces and

@@ -9,6 +9,7 @@ import ./estimate
 import ./i256 { I256, NegativeNumber, NotANumber, Overflow }
 import ./leg
 import ./lengths { Length }
+import ./proofs/flight
 import ./proofs/nearest_point
 import ./proofs/arithmetic { share_is_smaller, squares_keep_order }
 import ./square_root
@@ -495,9 +496,12 @@ pub proof fn no_move_exceeds_its_step(ship: Position, target: Position, step: i1
 
   claim ship.is_within(ship.moved_toward(target, step), step)
 
-  if step < ship.distance(target) {
-    (x, y, z) = (target.x - ship.x, target.y - ship.y, target.z - ship.z)
-    arithmetic.shares_are_within(x, y, z, step, ship.distance(target))
+  // These steps keep the search short, so that a game finds the proof too.
+  distance = ship.distance(target)
+  if step < distance {
+    flight.short_move_is_within(ship, target, ship.moved_toward(target, step), step, distance)
+  } else {
+    range_agrees_with_distance(ship, target, step)
   }
 }
 
