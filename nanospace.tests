@@ -327,6 +327,27 @@ test "a ship is refused if its position is out of range, or is any other JSON" {
   expect json.decode<Ship>(heron_at(at)) fails json.Error { path: "at", .. }
 }
 
+const advice = "must be a position such as (4.2 ly, 1.5 km, 20 m), "
+  + "within the universe and no finer than a nanometre"
+
+fn load_failure<T: Json + Owned>(save: Str) -> Text? {
+  _ = json.decode<T>(save) catch e { return "{e}" }
+  none
+}
+
+test "a ship whose position is refused is told what a position should be" {
+  at = each(`"(5 mile, 0, 0)"`, `"(5000000000000 ly, 0, 0)"`, `"(3.261563777167 ly, 0, 0)"`, `""`)
+  fleet = "[{heron_at(`"(0, 0, 0)"`)},{heron_at(at)}]"
+  expect load_failure<Ship>(heron_at(at)) == "\"at\": {advice}"
+  expect load_failure<List<Ship>>(fleet) == "\"[1].at\": {advice}"
+}
+
+test "other failures to load keep their own wording" {
+  expect load_failure<Ship>(heron_at("5")) == `"at": must be a string`
+  expect load_failure<Ship>(heron_at("null")) == `"at": is null`
+  expect load_failure<I256>(`"4.2"`) == "isn't valid"
+}
+
 // The text gives this position, by itself and inside a ship's JSON.
 fn expect_loads(text: Str, position: Position) {
   expect Position.parse(text) == position
@@ -414,6 +435,12 @@ test "a length between two nanometres is refused, and isn't rounded" {
   expect_refused("(0, {fine}, 0)", not_a_position)
   expect_refused("(0, 0, {fine})", not_a_position)
   expect_refused("({fine}, 5000000000000 ly, {fine})", out_of_range)
+}
+
+test "a parsec is refused with twelve digits after the point, and loads with eleven" {
+  expect_refused("(3.261563777167 ly, 0, 0)", not_a_position)
+  expect_loads("(3.26156377717 ly, 0, 0)", Position(30856775814937953166020336, 0, 0))
+  expect_refused("(0.0000000015 m, 5000000000000 ly, 0)", out_of_range)
 }
 
 test "the edges of the universe are read in metres, and anything beyond them is reported" {
