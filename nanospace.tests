@@ -342,6 +342,15 @@ test "a ship whose position is refused is told what a position should be" {
   expect load_failure<List<Ship>>(fleet) == "\"[1].at\": {advice}"
 }
 
+test "any string that's refused as a position gets that advice, wherever it is" (text: Text) {
+  at = json.encode(text)
+  if plain_load(at) is not none { return }
+  expect load_failure<Position>(at) == advice
+  expect load_failure<Position?>(at) == advice
+  expect load_failure<Set<Position>>("[{at}]") == "\"[0]\": {advice}"
+  expect load_failure<Map<Position, Int>>("\{{at}:1}") == "\"*\": its name {advice}"
+}
+
 test "other failures to load keep their own wording" {
   expect load_failure<Ship>(heron_at("5")) == `"at": must be a string`
   expect load_failure<Ship>(heron_at("null")) == `"at": is null`
@@ -356,7 +365,7 @@ fn expect_loads(text: Str, position: Position) {
 
 fn expect_refused(text: Str, reason: Str) {
   expect ("{Position.parse(text)}" catch e { "{e}" }) == reason
-  expect json.decode<Ship>(heron_at(json.encode(text))) fails json.Error { path: "at", .. }
+  expect load_failure<Ship>(heron_at(json.encode(text))) == "\"at\": {advice}"
 }
 
 const not_a_position = "the text isn't a position"
@@ -551,6 +560,11 @@ test "a save with a byte changed, added or lost gives what it spells, or is refu
     for damaged in edits {
       loaded: Position? = json.decode<Position>(damaged) catch _ { none }
       expect loaded == plain_load(damaged)
+      if loaded is none
+          and damaged.utf8() is some(text)
+          and json.try_decode<Text>(text) is not none {
+        expect load_failure<Position>(text) == advice
+      }
     }
   }
 }
