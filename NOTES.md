@@ -1,11 +1,7 @@
 # Notes
 
 ## Open questions
-- Is it right to refuse a length that falls between two nanometres, such as `0.0000000015 m`? The
-  ticket for units allows any number of digits after the point, but gives no rounding and no new
-  failure. Rounding would load a position that the text doesn't spell, against rule 9, so it's
-  refused as `NotAPosition`. The text has the right form, so if it's also beyond the universe, it's
-  `Overflow`.
+None.
 
 ## Rules that must always hold
 1. Every answer is the one that slow bit-by-bit arithmetic gives, even when a carry ripples through
@@ -36,6 +32,7 @@
 15. A length gives the same coordinate in whichever unit it's written.
 16. A game can rely on any public law in its own proofs, and be released. The public laws are the
     `pub proof fn`s of the modules that a game can import, nanospace and i256.
+17. Every text and save keeps loading as the same position, or keeps being refused.
 
 ## Other rules
 - Decimal text may have a plus sign and any number of leading zeros, and `-0` is zero. Spaces and
@@ -53,3 +50,4 @@
   right form with such a coordinate is `Overflow`, however many digits it has, and even if it's out
   by less than a nanometre.
 - Any number of digits may follow a point, so long as the length is a whole number of nanometres.
+  Otherwise it's `NotAPosition`, or `Overflow` if the position is also beyond the universe.

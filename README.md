@@ -92,7 +92,11 @@ fn main() {
 }
 ```
 
-`Position.parse` allows a plus sign, leading zeros and `-0`, and the space after a comma may be left out. A coordinate may also have a unit, as below. No other space is allowed, and nothing may come before or after the brackets. Text of any other form fails with `NotAPosition`, even if it's out of range too. Text of the right form fails with `Overflow` if a coordinate is beyond `max_coordinate`. A JSON string is read in the same way, and `json.decode` fails with its own `json.Error` for those texts and for all other JSON.
+`Position.parse` allows a plus sign, leading zeros and `-0`, and the space after a comma may be left out. A coordinate may also have a unit, as below. No other space is allowed, and nothing may come before or after the brackets. Text of any other form fails with `NotAPosition`, even if it's out of range too. Text of the right form fails with `Overflow` if a coordinate is beyond `max_coordinate`. A JSON string is read in the same way, and `json.decode` fails with its own `json.Error` for those texts and for all other JSON. Every string that's refused as a position gives this one reason, after its path:
+
+    "at": must be a position such as (4.2 ly, 1.5 km, 20 m), within the universe and no finer than a nanometre
+
+For a map's key, `json` puts "its name" before that. JSON of another kind has its usual reason, such as `"at": must be a string`.
 
 ## Writing a position in units
 When a position is read, from its text or from JSON, each coordinate may end in `m`, `km` or `ly`, for a `metre`, a `kilometre` or a `light_year`. One with no unit is in nanometres. Positions are always printed and saved in nanometres, and `I256.parse` takes no unit.

@@ -227,8 +227,14 @@ fn parse_coordinate(text: Str) -> Reading fails NotAPosition {
   if length.is_exact { :exact(n) } else { :between_nanometres }
 }
 
+// A format gives this one reason for any text that it refuses as a position.
+const misfit_reason = "must be a position such as (4.2 ly, 1.5 km, 20 m), "
+  + "within the universe and no finer than a nanometre"
+
 // Formats such as JSON write a position as its text, and read it as `parse` does.
 pub Position is Shown, FromText {
+  misfit = misfit_reason
+
   // A format's proof that a position reads back goes by this, and by what `read` claims of it.
   spec fn printed(self) -> List<u8> { position_text(@x, @y, @z) }
 

@@ -348,7 +348,10 @@ test "any string that's refused as a position gets that advice, wherever it is" 
   expect load_failure<Position>(at) == advice
   expect load_failure<Position?>(at) == advice
   expect load_failure<Set<Position>>("[{at}]") == "\"[0]\": {advice}"
-  expect load_failure<Map<Position, Int>>("\{{at}:1}") == "\"*\": its name {advice}"
+
+  // A key is its own path, so an empty one has none.
+  path = if text.is_empty() { "" } else { `"*": ` }
+  expect load_failure<Map<Position, Int>>("\{{at}:1}") == "{path}its name {advice}"
 }
 
 test "other failures to load keep their own wording" {
