@@ -33,6 +33,8 @@ None.
 16. A game can rely on any public law in its own proofs, and be released. The public laws are the
     `pub proof fn`s of the modules that a game can import, nanospace and i256.
 17. Every text and save keeps loading as the same position, or keeps being refused.
+18. A game that trusts the published package may assume its claims. Only a law about text or JSON
+    may be left out of that promise, with its reason, and it stays proved for the package itself.
 
 ## Other rules
 - Decimal text may have a plus sign and any number of leading zeros, and `-0` is zero. Spaces and

@@ -154,6 +154,22 @@ These times are for native builds. Built as JavaScript, the package gives the sa
 
     stet build bench/game.stet -o tmp/game && tmp/game
 
+## Relying on the laws
+The public laws are the `pub proof fn`s in nanospace.stet and i256.stet. Your game can cite any of them in its own proofs.
+
+```stet
+import game/nanospace { Position, kilometre }
+
+fn tick(ship: Position, target: Position) -> Position {
+  claim if succeeds { ship.is_within(result, kilometre) }
+
+  proof nanospace.no_move_exceeds_its_step(ship, target, kilometre)
+  ship.moved_toward(target, kilometre)
+}
+```
+
+Your first release proves again the claims that yours rest on, which can take half a minute. If you trust the published package, it assumes them instead. No law is left out of that promise, even those about text and JSON.
+
 ## What's proved, and what's only tested
 These are proved for every input:
 - `add`, `sub`, `mul`, `neg`, `abs` and conversion to and from i128 give the exact answer if it fits, and fail if it doesn't. `product` and `mul_wide` are always exact.
@@ -186,6 +202,7 @@ These are only tested too:
 - That a number's or a position's JSON is its text in quotes, and that other kinds of JSON are refused.
 - Which JSON strings are refused for a number.
 - The wording of the failures.
+- That a game can rely on the laws. test/proved_games.sh releases four such games, and slow/every_law.sh one for each public law. slow/publish.sh checks that the published package promises its claims. `stet test --scripts` doesn't run those in slow/, so run them from this folder.
 - Large saves. test/saved_fleet.sh saves and loads 10,000 ships, in a game that imports the package. It also loads 10,000 that are written in units, and lengths of ten million digits and more.
 - How many digits after a point each unit always allows.
 - Speed, and optimized builds. test/full_size.sh checks bench/main.stet's totals, and that it finishes in five seconds. test/flight_load.sh checks bench/flight.stet's totals, and that its two halves take no more than ten seconds of processor time. test/game_load.sh and test/unusual_load.sh check the other benchmarks' totals, but not their times. test/edges.sh compares an optimized build's arithmetic, overflows and divisions by zero with the standard library's big integers.

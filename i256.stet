@@ -378,6 +378,6 @@ pub proof fn order_is_by_value(a: I256, b: I256) {
 
 // A number that's written in decimal reads back as the same number.
 pub proof fn decimal_reads_back(n: I256) {
-  claim I256.parse(n.text()) == n
-  claim I256.read(n.text()) == n
+  claim if n.text() returns text { I256.parse(text) == n }
+  claim if n.text() returns text { I256.read(text) == n }
 }
