@@ -22,6 +22,8 @@ fn main() {
 }
 ```
 
+Only multiply by `light_year` like that if you know that the number is small enough. For any other, see [Numbers from players](#numbers-from-players).
+
 demo/main.stet is a longer example.
 
     stet build demo/main.stet -o tmp/demo && tmp/demo
@@ -42,6 +44,29 @@ Coordinates are i128s, in nanometres, and `metre`, `kilometre` and `light_year` 
 | `p.passes_within(end, sensor, range)` | Whether any point of the straight leg from p to `end` is within `range` of the sensor, with no rounding | |
 
 Distances, ranges and steps are i128s in nanometres too. A range includes its boundary, and nothing is within a negative one.
+
+## Numbers from players
+Lengths are plain i128s, so your game's own sums and products of them stop it beyond about 18 trillion light years, with an overflow that can't be caught. `Position(n * light_year, 0, 0)` fails with `Overflow` if n is 5 trillion, but stops the game if it's 20 trillion.
+
+If a number comes from a player, do that arithmetic on I256s, which fail instead. This is safe whatever is typed.
+
+```stet
+import game/nanospace { Position, light_year }
+import game/nanospace/i256 { I256 }
+
+fn along_x(light_years: I256) -> Position {
+  Position(light_years.mul(I256(light_year)).to_i128(), 0, 0)
+}
+
+fn main() {
+  for typed in Env.args() {
+    answer = "{along_x(I256.parse("{typed}"))}" catch e { "{e}" }
+    Console.print(answer)
+  }
+}
+```
+
+Given `1`, it prints `(9460730472580800000000000, 0, 0)`. Given `5000000000000` or `20000000000000`, it prints `the number is out of range`, and carries on. If you already have the number as an integer, pass `I256(n)`.
 
 ## Flying
 This ship flies to a station in another galaxy. A sensor with a range of a kilometre sees it go by, though it's never near the sensor at the end of a tick.
@@ -204,5 +229,6 @@ These are only tested too:
 - The wording of the failures.
 - That a game can rely on the laws. test/proved_games.sh releases four such games, and slow/every_law.sh one for each public law. slow/publish.sh checks that the published package promises its claims. `stet test --scripts` doesn't run those in slow/, so run them from this folder.
 - Large saves. test/saved_fleet.sh saves and loads 10,000 ships, in a game that imports the package. It also loads 10,000 that are written in units, and lengths of ten million digits and more.
+- The example under "Numbers from players". test/typed_number.sh runs it, and releases it with `must not panic`.
 - How many digits after a point each unit always allows.
 - Speed, and optimized builds. test/full_size.sh checks bench/main.stet's totals, and that it finishes in five seconds. test/flight_load.sh checks bench/flight.stet's totals, and that its two halves take no more than ten seconds of processor time. test/game_load.sh and test/unusual_load.sh check the other benchmarks' totals, but not their times. test/edges.sh compares an optimized build's arithmetic, overflows and divisions by zero with the standard library's big integers.
