@@ -137,6 +137,7 @@ fn main() {
 
 - A unit is in lower case, and comes after one space or none.
 - A coordinate with a unit may have a decimal point, with one or more digits on each side. One without a unit may not. There are no exponents or separators.
+- A comma always ends a coordinate, so don't use one between thousands. That isn't always refused: `(2,500,000 ly)` has three coordinates, and loads as `(2, 500, 0)`, in nanometres. Write `(2500000 ly, 0, 0)`.
 - A sign applies to the whole coordinate, so `-0.5 km` is 500 m below zero.
 - Nothing is rounded. A length that falls between two nanometres, such as `0.0000000015 m`, fails with `NotAPosition`, or with `Overflow` if the position is also beyond the universe. Up to 9 digits after the point always give whole nanometres in `m`, 12 in `km` and 11 in `ly`, and more are read if they do too.
 

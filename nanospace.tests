@@ -410,6 +410,12 @@ test "a coordinate with a unit may have a point, and is printed and saved in nan
   expect json.encode(heron) == `{"name":"Heron","at":"(40174991951814367200000000, 50000000, -7)"}`
 }
 
+test "a comma always ends a coordinate, even if it was meant to separate thousands" {
+  expect_loads("(2,500,000 ly)", Position(2, 500, 0))
+  expect_loads("(2,500,000)", Position(2, 500, 0))
+  expect_refused("(2,500,000 ly, 0, 0)", not_a_position)
+}
+
 test "a sign applies to the whole coordinate" {
   expect_loads("(-0.5 km, -1.25 m, -0.0 ly)", Position(-500_000_000_000, -1_250_000_000, 0))
 }
