@@ -53,3 +53,5 @@ None.
   by less than a nanometre.
 - Any number of digits may follow a point, so long as the length is a whole number of nanometres.
   Otherwise it's `NotAPosition`, or `Overflow` if the position is also beyond the universe.
+- A sensor judges the legs that are really flown, which a step's rounding can take slightly off the
+  straight route.
