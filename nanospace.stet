@@ -507,6 +507,7 @@ pub proof fn no_move_exceeds_its_step(ship: Position, target: Position, step: i1
   if step < distance {
     flight.short_move_is_within(ship, target, ship.moved_toward(target, step), step, distance)
   } else {
+    // The ship lands on the target, which is within its step.
     range_agrees_with_distance(ship, target, step)
   }
 }

@@ -94,11 +94,12 @@ proof fn dip_is_between_the_ends(excess: Int, along: Int, squared_length: Int, a
   spec offset = squared_length * at.part - along * at.whole
 
   claim if excess > 0 { along > 0 } by {
-    // It has to fall from the start, and by the same argument, from the end.
+    // It has to fall from the start.
     dip_is_ahead(excess, along, squared_length, at)
   }
 
   claim if end_excess > 0 { along < squared_length } by {
+    // By the same argument, it has to fall from the end.
     dip_is_ahead(end_excess, squared_length - along, squared_length, from_end)
   }
 
