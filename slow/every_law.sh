@@ -4,9 +4,12 @@
 # Each law gets a new project whose `main` never calls the package. What a release can prove depends
 # on what else the game uses, so one game for all of them would hide failures. Run this from the
 # package's folder. With an empty cache, it takes about a minute and a half.
+#
+# If it's given a published release's tar file, the games add that and trust it.
 set -e
 
-package=$PWD
+published=$1
+package=${published:-$PWD}
 folder=$(mktemp -d)
 trap 'rm -r "$folder"' EXIT
 
@@ -16,6 +19,7 @@ rely_on() (
   cd "$folder/$1"
   stet new . tool empty
   stet add "$package" game/nanospace
+  if [ -n "$published" ]; then sed -i '/^package game.nanospace /s/$/ trusted/' package.stet; fi
   {
     printf 'must not panic\nmust terminate\n\n'
     cat
