@@ -379,6 +379,11 @@ pub fn Position.moved_toward(self, target: Position, step: i128) -> Position fai
       == short_move(target.x - @x, target.y - @y, target.z - @z, step, @distance(target))
   }
 
+  claim if succeeds { result == after_step(self, target, step) } by {
+    flight.distance_is_the_root(self, target, @distance(target))
+    unfold after_step(self, target, step)
+  }
+
   claim never panics
   claim terminates
   claim never allocates
@@ -442,7 +447,7 @@ pub fn Position.passes_within(self, end: Position, sensor: Position, range: i128
     or leg.is_flyby(self, end, sensor, range)
 }
 
-// The rules from here on say what a player would notice. None of them is stated in terms of
+// The rules from here on say what a player would notice. None of their claims is in terms of
 // `exact_squared_distance`, so they'd catch a mistake in that too.
 
 // A ship never wins by being listed first.
@@ -534,8 +539,9 @@ pub proof fn every_step_gains(ship: Position, target: Position, step: i128) {
 }
 
 // So it always arrives. This only shows that a flight ends, and a real one takes far fewer ticks.
+// With `squared_distance` as the limit, a game that trusts the package couldn't use this law.
 pub proof fn every_flight_arrives(ship: Position, target: Position, step: i128, ticks: Int) {
-  require step > 0, ticks >= target.squared_distance(ship).value()
+  require step > 0, ticks >= exact_squared_distance(target, ship)
   decreases ticks
 
   claim after_ticks(ship, target, step, ticks) == target
@@ -551,7 +557,21 @@ pub proof fn every_flight_arrives(ship: Position, target: Position, step: i128, 
 pub spec fn after_ticks(ship: Position, target: Position, step: i128, ticks: Int) -> Position
     fails NegativeNumber {
   if ticks <= 0 or step < 0 { return ship }
-  after_ticks(ship.moved_toward(target, step), target, step, ticks - 1)
+  after_ticks(after_step(ship, target, step), target, step, ticks - 1)
+}
+
+// This is where `moved_toward` claims to put a ship. `after_ticks` can't call that itself, since a
+// game that trusts the package couldn't show that each of those calls returns.
+spec fn after_step(ship: Position, target: Position, step: Int) -> Position {
+  opaque
+
+  distance = flight.root_rounded_up(exact_squared_distance(ship, target))
+  if step >= distance { return target }
+  (x, y, z) = short_move(target.x - ship.x, target.y - ship.y, target.z - ship.z, step, distance)
+
+  // This never happens, but testing it spares each caller from proving that the position fits.
+  if not is_in_range(ship.x + x, ship.y + y, ship.z + z) { return ship }
+  Position { x: ship.x + x, y: ship.y + y, z: ship.z + z }
 }
 
 // A ship can't slip past a sensor by flying the leg the other way, or by standing still.
