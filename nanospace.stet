@@ -381,6 +381,8 @@ pub fn Position.moved_toward(self, target: Position, step: i128) -> Position fai
 
   claim if succeeds { result == after_step(self, target, step) } by {
     flight.distance_is_the_root(self, target, @distance(target))
+
+    // Given that distance, `after_step` says the same as the two claims above.
     unfold after_step(self, target, step)
   }
 
