@@ -142,7 +142,7 @@ fn main() {
 - Nothing is rounded. A length that falls between two nanometres, such as `0.0000000015 m`, fails with `NotAPosition`, or with `Overflow` if the position is also beyond the universe. Up to 9 digits after the point always give whole nanometres in `m`, 12 in `km` and 11 in `ly`, and more are read if they do too.
 
 ## Integers
-An I256 runs from -2^255 to 2^255 - 1, in two's complement. Compare them with `==` and `<`, and print one with `"{n}"`. In JSON it's a decimal string. The i256 module has the constants `zero`, `one`, `min_value` and `max_value`, and the four failures below. Nothing wraps around, and a failure passes up to your caller unless you catch it.
+An I256 runs from -2^255 to 2^255 - 1, in two's complement. Compare them with `==` and `<`, and print one with `"{n}"`. Its text may have a plus sign, leading zeros or `-0`, but no spaces or separators. In JSON it's that text in quotes, even if it's small. The i256 module has the constants `zero`, `one`, `min_value` and `max_value`, and the four failures below. Nothing wraps around, and a failure passes up to your caller unless you catch it.
 
 | Call | What it returns | It fails with |
 |-|-|-|
