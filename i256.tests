@@ -1,4 +1,4 @@
-import json
+import json { Json }
 import random
 import ./bit_model { Bits }
 import ./samples { all_ones, any_number, edge_numbers }
@@ -268,6 +268,24 @@ test "any number goes through JSON and interpolation unchanged" (seed: u64) {
 test "JSON that's out of range is refused" {
   expect json.try_decode<I256>("\"{max_value}0\"") is none
   expect json.try_decode<I256>("\"{min_value}0\"") is none
+}
+
+data Tally is Json { n: I256 }
+
+// Returns the record as it's saved again, or the reason that it didn't load.
+fn resaved(save: Str) -> Text {
+  json.encode(json.decode<Tally>(save)) catch e { "{e}" }
+}
+
+test "a record's number has to be decimal text in quotes" {
+  expect resaved(each(`{"n":5}`, `{"n":["7"]}`)) == `"n": must be a string`
+  expect resaved(`{"n":null}`) == `"n": is null`
+  expect resaved(`{"n":" 7"}`) == `"n": isn't valid`
+}
+
+test "a record's number is saved again without its plus sign, leading zeros or negative zero" {
+  expect resaved(`{"n":"+007"}`) == `{"n":"7"}`
+  expect resaved(`{"n":"-0"}`) == `{"n":"0"}`
 }
 
 test "each failure says what went wrong" {

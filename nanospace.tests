@@ -354,6 +354,22 @@ test "any string that's refused as a position gets that advice, wherever it is" 
   expect load_failure<Map<Position, Int>>("\{{at}:1}") == "{path}its name {advice}"
 }
 
+test "a JSON string's escapes are undone before it's read as a position" {
+  expect json.decode<Position>(`"\u00281\u0020km, 2, 3)"`) == Position(1_000_000_000_000, 2, 3)
+  expect load_failure<Position>(`"(1,\t2, 3)"`) == advice
+}
+
+test "one place in two units is a repeat in a set, and two equal positions in a list" {
+  save = `["(1 km, 0, 0)","(1000 m, 0, 0)"]`
+  expect load_failure<Set<Position>>(save) == `"[1]": appears twice`
+  expect json.decode<List<Position>>(save) == [Position(kilometre, 0, 0), Position(kilometre, 0, 0)]
+}
+
+test "a map's key may be written in units, and is saved again in nanometres" {
+  cargo = json.decode<Map<Position, Int>>(`{"(1.5 km, 0, -2 m)":7}`)
+  expect json.encode(cargo) == `{"(1500000000000, 0, -2000000000)":7}`
+}
+
 test "other failures to load keep their own wording" {
   expect load_failure<Ship>(heron_at("5")) == `"at": must be a string`
   expect load_failure<Ship>(heron_at("null")) == `"at": is null`
@@ -413,6 +429,7 @@ test "a coordinate with a unit may have a point, and is printed and saved in nan
 test "a comma always ends a coordinate, even if it was meant to separate thousands" {
   expect_loads("(2,500,000 ly)", Position(2, 500, 0))
   expect_loads("(2,500,000)", Position(2, 500, 0))
+  expect_loads("(1,500 km, 0)", Position(1, 500_000_000_000_000, 0))
   expect_refused("(2,500,000 ly, 0, 0)", not_a_position)
 }
 
@@ -453,6 +470,11 @@ test "a length between two nanometres is refused, and isn't rounded" {
   expect_refused("(0, {fine}, 0)", not_a_position)
   expect_refused("(0, 0, {fine})", not_a_position)
   expect_refused("({fine}, 5000000000000 ly, {fine})", out_of_range)
+}
+
+test "a length with floating point's error in its last digit is refused" {
+  expect_loads("(0.3 km, 0, 0)", Position(300_000_000_000, 0, 0))
+  expect_refused("(0.30000000000000004 km, 0, 0)", not_a_position)
 }
 
 test "a parsec is refused with twelve digits after the point, and loads with eleven" {
@@ -682,6 +704,19 @@ test "a ship's moves are rounded toward zero, and it stays at its target" {
     == "(2, -2, 1) (4, -4, 2) (6, -6, 3) (8, -8, 4) (10, -10, 5) (10, -10, 5)"
 }
 
+test "three steps of 1 km stop 3 nm short of a target that's 3 km away" {
+  target = Position(kilometre, 2 * kilometre, 2 * kilometre)
+  expect origin.distance(target) == 3_000_000_000_000
+  expect flight_log(target, kilometre, 4)
+    == [
+      "(333333333333, 666666666666, 666666666666)",
+      "(666666666666, 1333333333332, 1333333333332)",
+      "(999999999999, 1999999999998, 1999999999998)",
+      "(1000000000000, 2000000000000, 2000000000000)",
+    ].join(" ")
+  expect Position(999_999_999_999, 1_999_999_999_998, 1_999_999_999_998).distance(target) == 3
+}
+
 test "a step that rounds to nothing moves a nanometre along the widest gap" {
   expect flight_log(Position(1, -2, 2), 1, 5)
     == "(0, -1, 0) (0, -1, 1) (1, -1, 1) (1, -2, 1) (1, -2, 2)"
@@ -822,4 +857,25 @@ test "a leg from corner to corner is judged to the nanometre" {
   expect_just_seen(low_corner, high_corner, Position(0, 0, 1), 1)
   corner = Position(max_coordinate, -max_coordinate, -max_coordinate)
   expect_just_seen(low_corner, high_corner, corner, 69459847285235049020165740641200782185)
+}
+
+// Whether the sensor sees any leg of a ship that flies from the origin to the target.
+fn is_flight_seen(target: Position, step: i128, sensor: Position, range: i128) -> Bool {
+  var ship = origin
+  while ship != target {
+    next = ship.moved_toward(target, step)
+    if ship.passes_within(next, sensor, range) { return true }
+    ship = next
+  }
+
+  false
+}
+
+test "a step's rounding can take a ship out of a range that its route just touches" {
+  target = Position(2 * kilometre, 4 * kilometre, 0)
+  sensor = Position(kilometre, 2 * kilometre, kilometre)
+  expect origin.passes_within(target, sensor, kilometre)
+  expect is_flight_seen(target, metre, sensor, kilometre)
+  expect not is_flight_seen(target, kilometre, sensor, kilometre)
+  expect is_flight_seen(target, each(metre, kilometre), sensor, kilometre + 1)
 }
