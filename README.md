@@ -232,4 +232,4 @@ These are only tested too:
 - Large saves. test/saved_fleet.sh saves and loads 10,000 ships, in a game that imports the package. It also loads 10,000 that are written in units, and lengths of ten million digits and more.
 - The example under "Numbers from players". test/typed_number.sh runs it, and releases it with `must not panic`.
 - How many digits after a point each unit always allows.
-- Speed, and optimized builds. test/full_size.sh checks bench/main.stet's totals, and that it finishes in five seconds. test/flight_load.sh checks bench/flight.stet's totals, and that its two halves take no more than ten seconds of processor time. test/game_load.sh and test/unusual_load.sh check the other benchmarks' totals, but not their times. test/edges.sh compares an optimized build's arithmetic, overflows and divisions by zero with the standard library's big integers.
+- Speed, and optimized builds. test/bench_main.sh checks bench/main.stet's totals, and that it finishes in five seconds. test/bench_flight.sh checks bench/flight.stet's totals, and that its two halves take no more than ten seconds of processor time. test/bench_game.sh and test/bench_unusual.sh check the other benchmarks' totals, but not their times. test/edges.sh compares an optimized build's arithmetic, overflows and divisions by zero with the standard library's big integers.

@@ -1,20 +1,13 @@
 #!/bin/sh
-# Runs a million of each call that measures or flies through an optimized build, among galaxies and
-# again on the edges of the universe, and checks the totals and the time. The totals were worked out
+# Runs bench/flight.stet's million of each call that measures or flies, among galaxies and again on
+# the edges of the universe, and checks the totals and the time. The totals were worked out
 # separately, with Python's integers and fractions.
-set -e
-
-folder=$(mktemp -d)
-trap 'rm -r "$folder"' EXIT
-
-stet build bench/flight.stet -o "$folder/flight"
+. test/helpers.sh
 
 # Each half gets five seconds. That's processor time, since other scripts run beside this one.
-(ulimit -t 10; "$folder/flight" > "$folder/output")
-cat "$folder/output"
+within_ten_seconds() (ulimit -t 10; "$@")
 
-sed 's/ in [^:]*:/:/' "$folder/output" > "$folder/totals"
-diff - "$folder/totals" <<END
+expect_totals flight within_ten_seconds <<END
 galaxies, roots: total 13312720673890566560
 galaxies, distances: total 13007506226970287204
 galaxies, ranges: total 9962853982550245980

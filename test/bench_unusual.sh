@@ -1,18 +1,10 @@
 #!/bin/sh
-# Runs ties, close ships, and numbers of every length and sign through an optimized build, which the
-# game's load doesn't, and checks the totals. They're the ones that the package gave before it was
+# Runs bench/unusual.stet's ties, close ships, and numbers of every length and sign, which the
+# game's load lacks, and checks the totals. They're the ones that the package gave before it was
 # tuned.
-set -e
+. test/helpers.sh
 
-folder=$(mktemp -d)
-trap 'rm -r "$folder"' EXIT
-
-stet build bench/unusual.stet -o "$folder/unusual"
-"$folder/unusual" > "$folder/output"
-cat "$folder/output"
-
-sed 's/ in [0-9][^:]*:/:/' "$folder/output" > "$folder/totals"
-diff - "$folder/totals" <<END
+expect_totals unusual <<END
 ships around the origin: total 9833226670079825888
 ships at one station: total 2292481651147389000
 ships in one solar system: total 4595658810136671544

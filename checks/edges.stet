@@ -1,5 +1,5 @@
 // Compares the package's answers with those of the standard library's big integers, and prints each
-// one that differs. It times nothing, and is here for test/edges.sh to build.
+// one that differs. test/edges.sh runs an optimized build of it.
 import big { Integer }
 import nanospace/i256 { DivisionByZero, I256, Overflow }
 

@@ -1,20 +1,0 @@
-#!/bin/sh
-# Runs the game's load through the built benchmark, and checks its totals. They're the ones that the
-# package gave before it was tuned.
-set -e
-
-folder=$(mktemp -d)
-trap 'rm -r "$folder"' EXIT
-
-stet build bench/game.stet -o "$folder/game"
-"$folder/game" > "$folder/output"
-cat "$folder/output"
-
-sed 's/ in [^:]*:/:/' "$folder/output" > "$folder/totals"
-diff - "$folder/totals" <<END
-random decisions: 49989193 wins, 9931 ties
-fleet scans: total 24998760
-station scans: total 24814514
-divisions: total 490692093418059244706093562398641483991579374051335481230669557944441
-decimal: 126625308 digits, total 8200683125365857397702379976527912445928816548547846127498546472278496
-END
