@@ -6,25 +6,21 @@
 # package's folder. With an empty cache, it takes about a minute and a half.
 #
 # If it's given a published release's tar file, the games add that and trust it.
-set -e
+. test/helpers.sh
 
 published=$1
-package=${published:-$PWD}
-folder=$(mktemp -d)
-trap 'rm -r "$folder"' EXIT
 
 # Releases a game with the claim on standard input, and records whether that passed.
 rely_on() (
-  mkdir "$folder/$1"
-  cd "$folder/$1"
-  stet new . tool empty
-  stet add "$package" game/nanospace
-  if [ -n "$published" ]; then sed -i '/^package game.nanospace /s/$/ trusted/' package.stet; fi
-  {
-    printf 'must not panic\nmust terminate\n\n'
-    cat
-    printf '\nfn main() {}\n'
-  } > src/main.stet
+  rule=$(cat)
+  new_game "$1" "$published" <<END
+must not panic
+must terminate
+
+$rule
+
+fn main() {}
+END
   if grep -qF ".$1(" src/main.stet && stet release; then touch released; fi
 )
 
@@ -221,7 +217,7 @@ END
 
 # The laws are listed from the source, so one that's added to a public module needs a game above.
 status=0
-for law in $(sed -nE 's/^pub proof fn ([a-z0-9_]+).*/\1/p' $(grep -l '^pub module' *.stet)); do
-  [ -e "$folder/$law/released" ] || { echo "no game that relies on $law was released"; status=1; }
+for law in $(public_laws); do
+  [ -e "$scratch/$law/released" ] || { echo "no game that relies on $law was released"; status=1; }
 done
 exit $status

@@ -24,3 +24,31 @@ expect_output() {
   "$@" < /dev/null > "$scratch/output"
   diff - "$scratch/output"
 }
+
+# Makes a project whose src/main.stet is on standard input, and leaves the shell in its folder. It
+# adds this package's source. If a published release's tar file follows the name, it adds and trusts
+# that instead.
+new_game() {
+  mkdir "$scratch/$1"
+  cd "$scratch/$1"
+  stet new . tool empty < /dev/null
+  stet add "${2:-$package}" game/nanospace < /dev/null
+  if [ -n "$2" ]; then sed -i '/^package game.nanospace /s/$/ trusted/' package.stet; fi
+  cat > src/main.stet
+}
+
+# Prints the source of the modules that a game can import, along with that of their parts.
+public_source() (
+  cd "$package"
+  for module in $(grep -l '^pub module' *.stet); do
+    cat "$module" $(grep -lx "part of ${module%.stet}" *.stet */*.stet)
+  done
+)
+
+public_calls() {
+  public_source | sed -nE 's/^pub (inline )?fn ([A-Za-z0-9]+\.)?([a-z0-9_]+).*/\3/p'
+}
+
+public_laws() {
+  public_source | sed -nE 's/^pub proof fn ([a-z0-9_]+).*/\1/p'
+}

@@ -1,17 +1,9 @@
 #!/bin/sh
 # Releases a game that makes every public call, and says `must not panic` and `must terminate`. An
 # importer proves those for itself, so it can fail even though the package's own claims are proved.
-set -e
+. test/helpers.sh
 
-package=$PWD
-folder=$(mktemp -d)
-trap 'rm -r "$folder"' EXIT
-
-cd "$folder"
-stet new . tool empty
-stet add "$package" game/nanospace
-
-cat > src/main.stet <<'END'
+new_game every_call <<'END'
 must not panic
 must terminate
 
@@ -73,15 +65,12 @@ fn main() {
 END
 
 # A function that's added to a public module has to be called above.
-for module in $(grep -l '^pub module' "$package"/*.stet); do
-  for name in $(sed -nE 's/^pub (inline )?fn ([A-Za-z0-9]+\.)?([a-z0-9_]+).*/\3/p' "$module"); do
-    grep -qF ".$name(" src/main.stet || { echo "the game doesn't call $name"; exit 1; }
-  done
+for name in $(public_calls); do
+  grep -qF ".$name(" src/main.stet || { echo "the game doesn't call $name"; exit 1; }
 done
 
 stet release
-out/main -7 2 > output
-diff - output <<END
+expect_output out/main -7 2 <<END
 -5 -9 7 7 true
 -14 -1
 -3 -1 -3

@@ -1,30 +1,9 @@
 #!/bin/sh
 # Releases and runs games whose own claims rest on the package's laws. A game proves those again,
 # without the package's saved proofs, so it can fail even though the package's release passes.
-set -e
+. test/helpers.sh
 
-package=$PWD
-folder=$(mktemp -d)
-trap 'rm -r "$folder"' EXIT
-
-# Releases the game on standard input as a new project, and leaves the shell in its folder.
-release() {
-  mkdir "$folder/$1"
-  cd "$folder/$1"
-  stet new . tool empty
-  stet add "$package" game/nanospace
-  cat > src/main.stet
-  stet release
-}
-
-expect_output() {
-  expected=$1
-  shift
-  out/main "$@" > output
-  printf "$expected" | diff - output
-}
-
-release tick <<'END'
+new_game tick <<'END'
 import game/nanospace { Position, kilometre }
 
 fn tick(ship: Position, target: Position) -> Position {
@@ -38,9 +17,12 @@ fn main() {
   for arg in Env.args() { Console.print("{tick(nanospace.origin, Position.parse("{arg}"))}") }
 }
 END
-expect_output '(1000000000000, 0, 0)\n' '(3 km, 0, 0)'
+stet release
+expect_output out/main '(3 km, 0, 0)' <<END
+(1000000000000, 0, 0)
+END
 
-release agree <<'END'
+new_game agree <<'END'
 import game/nanospace { Position }
 
 fn agree(a: Str, b: Str) -> Bool {
@@ -52,9 +34,15 @@ fn agree(a: Str, b: Str) -> Bool {
 
 fn main() { for a in Env.args() { for b in Env.args() { Console.print("{agree("{a}", "{b}")}") } } }
 END
-expect_output 'true\ntrue\ntrue\ntrue\n' '(1 km, 0, 0)' '(1000 m, 0, 0)'
+stet release
+expect_output out/main '(1 km, 0, 0)' '(1000 m, 0, 0)' <<END
+true
+true
+true
+true
+END
 
-release load <<'END'
+new_game load <<'END'
 import game/nanospace { Position, light_year }
 
 fn load(text: Str, x: Int) -> Position? {
@@ -71,10 +59,13 @@ fn main() {
   for arg in Env.args() { Console.print("{load("{arg}", Env.args().size) is none}") }
 }
 END
-expect_output 'false\n' '(1 ly, 0 km, 0 m)'
+stet release
+expect_output out/main '(1 ly, 0 km, 0 m)' <<END
+false
+END
 
 # This game's claim speaks of a distance, though its code never works one out.
-release dock <<'END'
+new_game dock <<'END'
 import game/nanospace { Position, kilometre }
 
 fn can_dock(ship: Position, station: Position) -> Bool {
@@ -88,4 +79,8 @@ fn main() {
   for arg in Env.args() { Console.print("{can_dock(Position.parse("{arg}"), nanospace.origin)}") }
 }
 END
-expect_output 'true\nfalse\n' '(1 km, 0, 0)' '(1 km, 1, 0)'
+stet release
+expect_output out/main '(1 km, 0, 0)' '(1 km, 1, 0)' <<END
+true
+false
+END

@@ -1,17 +1,9 @@
 #!/bin/sh
 # Saves and loads a game's own records, and loads some that are written in units, through an
 # optimized build of a program that imports the package.
-set -e
+. test/helpers.sh
 
-package=$PWD
-folder=$(mktemp -d)
-trap 'rm -r "$folder"' EXIT
-
-cd "$folder"
-stet new . tool empty
-stet add "$package" game/nanospace
-
-cat > src/main.stet <<'END'
+new_game fleet <<'END'
 import game/nanospace { Position, kilometre, light_year, metre }
 import json { Json }
 
@@ -67,8 +59,7 @@ fn main() {
 END
 
 stet build -o game
-./game > output
-diff - output <<END
+expect_output ./game <<END
 {"name":"Heron","at":"(1, -2, 0)"} true
 10000 true
 refused "(42535295865117307932921825928971026433, 0, 0)"
