@@ -1,38 +1,37 @@
 import random
-import ./plain_decimal
+import ./models/limb_decimal
 import ./samples { all_ones, any_number }
+import ./u256 { of_limbs }
 
-fn plain_read(digits: [u8]) -> Reading {
+fn model_read(digits: [u8]) -> Reading {
   if digits.is_empty() or not digits.all(byte => byte.is_digit()) { return :malformed }
-  [limb0, limb1, limb2, limb3] = plain_decimal.read(digits) else return :too_large
-  :number(U256 { limb0, limb1, limb2, limb3 })
+  :number(of_limbs(limb_decimal.read(digits) else return :too_large))
 }
 
-fn expect_plain_text(limbs: [u64; 4]) {
+fn expect_model_text(limbs: [u64; 4]) {
   var expected = ""
-  plain_decimal.write(edit expected, limbs)
-  [limb0, limb1, limb2, limb3] = limbs
-  number = U256 { limb0, limb1, limb2, limb3 }
+  limb_decimal.write(edit expected, limbs)
+  number = of_limbs(limbs)
   expect write(number, false) == expected
   expect write(number, true) == "-{expected}"
   expect read(expected) == :number(number)
 }
 
-test "numbers of any length get the plain version's text" (seed: u64) {
+test "numbers of any length get the digit-by-digit model's text" (seed: u64) {
   var rng = random.new(seed)
-  for _ in 0..100 { expect_plain_text(any_number(edit rng).limbs()) }
+  for _ in 0..100 { expect_model_text(any_number(edit rng).limbs()) }
 }
 
-test "the smallest and largest numbers get the plain version's text" {
-  expect_plain_text([each(0, all_ones); 4])
+test "the smallest and largest numbers get the digit-by-digit model's text" {
+  expect_model_text([each(0, all_ones); 4])
 }
 
-test "digits of any length get the plain version's answer" (seed: u64) {
+test "digits of any length get the digit-by-digit model's answer" (seed: u64) {
   var rng = random.new(seed)
   for size in 0..=100 {
     zeros = if rng.chance(0.5) { 0 } else { rng.between(0, size) }
     digits = List.filled_by(size, i => if i < zeros { '0' } else { u8(rng.between('0', '9')) })
-    expect read(digits) == plain_read(digits)
+    expect read(digits) == model_read(digits)
   }
 }
 
@@ -51,7 +50,7 @@ test "only the ten digits are accepted, in each place of a group" {
     for at in 0..16 {
       var digits = List.filled(16, u8('9'))
       digits[at] = u8(byte)
-      expect read(digits) == plain_read(digits)
+      expect read(digits) == model_read(digits)
     }
   }
 }

@@ -1,11 +1,8 @@
 import big { Nat }
 import random
-import ./plain_division { Limbs }
+import ./models/shifting_division { Limbs }
 import ./samples { all_ones, any_number, edge_limbs, top_bit }
-
-fn of_limbs(x: Limbs) -> U256 { U256 { limb0: x[0], limb1: x[1], limb2: x[2], limb3: x[3] } }
-
-fn to_limbs(x: U256) -> Limbs { [x.limb0, x.limb1, x.limb2, x.limb3] }
+import ./u256 { of_limbs, to_limbs }
 
 fn divide_limbs(dividend: Limbs, divisor: Limbs) -> (Limbs, Limbs) {
   (quotient, remainder) = divide(of_limbs(dividend), of_limbs(divisor)) else panic("no answer")
@@ -70,18 +67,18 @@ test "a divisor of any length is normalised" {
   expect Nat.from_limbs(remainder) == Nat.from_limbs([all_ones; 4]).low_bits(n)
 }
 
-test "numbers of any length get the plain version's answers" (seed: u64) {
+test "numbers of any length get the shifting division's answers" (seed: u64) {
   var rng = random.new(seed)
   for _ in 0..500 {
     (dividend, divisor) = (any_number(edit rng).limbs(), any_number(edit rng).limbs())
     if divisor == [0; 4] { continue }
-    expect divide_limbs(dividend, divisor) == plain_division.divide(dividend, divisor)
+    expect divide_limbs(dividend, divisor) == shifting_division.divide(dividend, divisor)
   }
 }
 
 // Edge limbs only make the worst guesses once they're normalised, so here they're shifted down
 // first.
-test "edge limbs get the plain version's answers at every shift" (seed: u64) {
+test "edge limbs get the shifting division's answers at every shift" (seed: u64) {
   var rng = random.new(seed)
   for shift in 0..64 {
     for length in 1..=4 {
@@ -89,8 +86,8 @@ test "edge limbs get the plain version's answers at every shift" (seed: u64) {
       for i in 0..4 { x[i] = edge_limbs[rng.below(edge_limbs.size)] }
       for i in 0..length { y[i] = edge_limbs[rng.below(edge_limbs.size)] }
       y[length - 1] |= top_bit
-      (x, y) = (plain_division.shift_right(x, shift), plain_division.shift_right(y, shift))
-      expect divide_limbs(x, y) == plain_division.divide(x, y)
+      (x, y) = (shifting_division.shift_right(x, shift), shifting_division.shift_right(y, shift))
+      expect divide_limbs(x, y) == shifting_division.divide(x, y)
     }
   }
 }

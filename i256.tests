@@ -1,9 +1,9 @@
 import json { Json }
 import random
-import ./bit_model { Bits }
+import ./models/bit_arithmetic { Bits }
 import ./samples { all_ones, any_number, edge_numbers }
 
-fn I256.bits(self) -> Bits { bit_model.from_limbs(@limbs()) }
+fn I256.bits(self) -> Bits { bit_arithmetic.from_limbs(@limbs()) }
 
 // Expects the model's answer if that fits, and otherwise an overflow.
 fn expect_exact(exact: Bits, operation: fn() -> I256 fails Overflow) {
@@ -68,7 +68,7 @@ fn expect_products_agree(a: I256, b: I256) {
   exact = a.bits().times(b.bits())
   expect_exact(exact, () => a.mul(b))
   wide = a.mul_wide(b)
-  expect bit_model.from_limbs(wide.low[..] + wide.high.limbs()[..]) == exact
+  expect bit_arithmetic.from_limbs(wide.low[..] + wide.high.limbs()[..]) == exact
 }
 
 test "products agree with bit-by-bit arithmetic" (seed: u64) {
@@ -105,7 +105,7 @@ test "an overflow is reported even if the product's low half is zero" {
 }
 
 fn expect_divisions_agree(a: I256, b: I256) {
-  if b.bits() == bit_model.zero {
+  if b.bits() == bit_arithmetic.zero {
     expect a.div_rem(b) fails DivisionByZero {}
     expect a.div(b) fails DivisionByZero {}
     expect a.rem(b) fails DivisionByZero {}

@@ -1,13 +1,13 @@
 import big { Integer }
 import json { Json }
 import random
-import ./bit_model { Bits }
-import ./plain
+import ./models/bit_arithmetic { Bits }
+import ./models/product_distances
 
-fn bits_of(n: i128) -> Bits { bit_model.from_limbs([u64.wrap(n), u64.wrap(n >> 64)]) }
+fn bits_of(n: i128) -> Bits { bit_arithmetic.from_limbs([u64.wrap(n), u64.wrap(n >> 64)]) }
 
 fn slow_squared_distance(a: Position, b: Position) -> Bits {
-  var total = bit_model.zero
+  var total = bit_arithmetic.zero
   for (from, to) in [(a.x, b.x), (a.y, b.y), (a.z, b.z)] {
     gap = bits_of(to).minus(bits_of(from))
     total = total.plus(gap.times(gap))
@@ -49,10 +49,10 @@ test "distances of every size agree with bit-by-bit arithmetic" (seed: u64) {
   expect_distances_agree(from, ship, neighbour)
 }
 
-fn expect_plain_answers(from: Position, a: Position, b: Position) {
-  expect from.squared_distance(a) == plain.squared_distance(from, a)
-  expect from.nearer(a, b) == plain.nearer(from, a, b)
-  expect from.nearer(b, a) == plain.nearer(from, b, a)
+fn expect_products_agree(from: Position, a: Position, b: Position) {
+  expect from.squared_distance(a) == product_distances.squared_distance(from, a)
+  expect from.nearer(a, b) == product_distances.nearer(from, a, b)
+  expect from.nearer(b, a) == product_distances.nearer(from, b, a)
 }
 
 // Returns a position that's at most 2^bits away along each axis.
@@ -65,7 +65,7 @@ fn jostle(n: i128, bits: Int, edit rng: random.Rng) -> i128 {
   (n + step).clamp(-max_coordinate, max_coordinate)
 }
 
-test "a game's ships get the plain version's answers" (seed: u64) {
+test "a game's ships get the answers that full products give" (seed: u64) {
   // These reach about five million light years, 50,000 light years and a kilometre.
   var rng = random.new(seed), ships = List<Position>()
   for _ in 0..2 {
@@ -78,22 +78,22 @@ test "a game's ships get the plain version's answers" (seed: u64) {
 
   for from in ships {
     for i, a in ships {
-      for b in ships[i..] { expect_plain_answers(from, a, b) }
+      for b in ships[i..] { expect_products_agree(from, a, b) }
     }
   }
 }
 
 // Swapping two axes about a point keeps the distance from it, so these ships start out tied. Moving
 // them by every amount takes the estimate through the range where it starts to decide.
-test "ships that are nearly tied get the plain version's answers" (seed: u64) {
+test "ships that are nearly tied get the answers that full products give" (seed: u64) {
   var rng = random.new(seed)
   for bits in 0..=124 {
     from = origin.jostled(123, edit rng)
     ship = from.jostled(if rng.chance(0.5) { 123 } else { rng.between(0, 123) }, edit rng)
     twin = from.moved_by(ship.y - from.y, ship.x - from.x, ship.z - from.z)
-    expect_plain_answers(from, ship, twin.jostled(bits, edit rng))
-    expect_plain_answers(from.jostled(bits, edit rng), ship, twin)
-    expect_plain_answers(from, ship, ship.jostled(bits, edit rng))
+    expect_products_agree(from, ship, twin.jostled(bits, edit rng))
+    expect_products_agree(from.jostled(bits, edit rng), ship, twin)
+    expect_products_agree(from, ship, ship.jostled(bits, edit rng))
   }
 }
 
@@ -109,12 +109,12 @@ fn any_landmark(edit rng: random.Rng) -> Position {
 }
 
 // The estimate is furthest out when its factors are largest and the most is cut from them.
-test "ships on the edges of the universe get the plain version's answers" (seed: u64) {
+test "ships on the edges of the universe get the answers that full products give" (seed: u64) {
   var rng = random.new(seed)
   for _ in 0..300 {
     (from, ship) = (any_landmark(edit rng), any_landmark(edit rng))
-    expect_plain_answers(from, ship, any_landmark(edit rng))
-    expect_plain_answers(from, ship, ship.jostled(rng.between(0, 64), edit rng))
+    expect_products_agree(from, ship, any_landmark(edit rng))
+    expect_products_agree(from, ship, ship.jostled(rng.between(0, 64), edit rng))
   }
 }
 
@@ -651,7 +651,7 @@ fn slow_moved_toward(ship: Position, target: Position, step: i128) -> List<Bits>
   if not bits_of(step).is_below(distance) { return to }
   gaps = slow_gaps(ship, target)
   var changes = gaps.map(gap => gap.times(bits_of(step)).quotient_and_remainder(distance).0)
-  if step > 0 and changes.all(change => change == bit_model.zero) {
+  if step > 0 and changes.all(change => change == bit_arithmetic.zero) {
     var widest = 0
     for axis, gap in gaps {
       if gaps[widest].abs().is_below(gap.abs()) { widest = axis }
@@ -771,7 +771,7 @@ fn slow_dot(a: [Bits], b: [Bits]) -> Bits {
 // uses a cross product, which the package doesn't.
 fn slow_squared_approach(start: Position, end: Position, sensor: Position) -> (Bits, Bits) {
   (course, sight) = (slow_gaps(start, end), slow_gaps(start, sensor))
-  if not bit_model.zero.is_below(slow_dot(course, sight)) {
+  if not bit_arithmetic.zero.is_below(slow_dot(course, sight)) {
     return (slow_squared_distance(start, sensor), bits_of(1))
   }
 

@@ -1,7 +1,7 @@
-// Long division as it was before it was tuned, for the tests to compare against. It shifts every
-// limb to normalise, and corrects each guess in a loop.
+// Checks division.stet. It shifts every limb to normalise and corrects each guess in a loop, where
+// the package shifts only the leading limbs and makes its first correction without a branch.
 import u128 { U128 }
-import ./limbs
+import ../limbs
 
 pub type Limbs = [u64; 4]
 

@@ -1,7 +1,8 @@
-// The package as it was before it was tuned, for the tests to compare against. It's quick enough
-// for far more cases than the bit-by-bit model is.
-import ./i256 { I256 }
-import ./nanospace { Nearer, Position }
+// Checks `squared_distance` and `nearer`. It squares each whole gap with `i256.product` and always
+// compares in full, where the package splits the gaps and tries an estimate first. It's quick
+// enough for far more cases than bit-by-bit arithmetic is.
+import ../i256 { I256 }
+import ../nanospace { Nearer, Position }
 
 pub fn squared_distance(a: Position, b: Position) -> I256 {
   square(a.x - b.x).add(square(a.y - b.y)).add(square(a.z - b.z))

@@ -1,7 +1,7 @@
-// Decimal conversion as it was before it was tuned, for the tests to compare against. It takes 19
-// digits at a time, which is the most that a limb can always hold.
-import ./limbs
-import ./plain_division { Limbs }
+// Checks decimal_digits.stet. It goes digit by digit in groups of 19, which is the most that a limb
+// can always hold, where the package converts eight digits at once.
+import ../limbs
+import ./shifting_division { Limbs }
 
 const group_size = 19
 const group_base: u64 = 10_000_000_000_000_000_000
@@ -14,7 +14,7 @@ pub fn write(edit out: Text, number: Limbs) {
   var groups = [u64(0); max_groups], highest = 0, rest = number
   for i in 0..max_groups {
     highest = i
-    (rest, groups[i]) = plain_division.divide_by_limb(rest, group_base)
+    (rest, groups[i]) = shifting_division.divide_by_limb(rest, group_base)
     if rest == [0; 4] { break }
   }
 
@@ -33,7 +33,7 @@ pub fn read(digits: [u8]) -> Limbs? {
       scale *= 10
     }
 
-    (scaled, spill) = plain_division.mul_by_limb(number, scale)
+    (scaled, spill) = shifting_division.mul_by_limb(number, scale)
     (sum, carry) = limbs.add(scaled, [group_value, 0, 0, 0])
     if spill != 0 or carry { return none }
     number = sum
