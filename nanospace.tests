@@ -1,39 +1,23 @@
 import big { Integer }
 import json { Json }
 import random
-import ./models/bit_arithmetic { Bits }
+import ./models/big_integer_reader
+import ./models/bit_geometry { bits_of }
 import ./models/product_distances
-
-fn bits_of(n: i128) -> Bits { bit_arithmetic.from_limbs([u64.wrap(n), u64.wrap(n >> 64)]) }
-
-fn slow_squared_distance(a: Position, b: Position) -> Bits {
-  var total = bit_arithmetic.zero
-  for (from, to) in [(a.x, b.x), (a.y, b.y), (a.z, b.z)] {
-    gap = bits_of(to).minus(bits_of(from))
-    total = total.plus(gap.times(gap))
-  }
-
-  total
+import ./sample_positions {
+  any_coordinate, any_landmark, any_position, diagonal, far_station, high_corner, jostled,
+  low_corner,
 }
 
 fn expect_distances_agree(from: Position, first: Position, second: Position) {
-  to_first = slow_squared_distance(from, first)
-  to_second = slow_squared_distance(from, second)
+  to_first = bit_geometry.squared_distance(from, first)
+  to_second = bit_geometry.squared_distance(from, second)
   expect to_first.to_limbs() == from.squared_distance(first).limbs()
   expect (from.nearer(first, second) is :first) == to_first.is_below(to_second)
   expect (from.nearer(first, second) is :second) == to_second.is_below(to_first)
 
   // A ship never wins by being listed first.
   expect (from.nearer(first, second) is :first) == (from.nearer(second, first) is :second)
-}
-
-// Returns a coordinate of either sign and any length, up to 2^124.
-fn any_coordinate(edit rng: random.Rng) -> i128 {
-  ((i128(Int.wrap(rng.next())) << 64) + rng.next()) >> rng.between(3, 127)
-}
-
-fn any_position(edit rng: random.Rng) -> Position {
-  Position(any_coordinate(edit rng), any_coordinate(edit rng), any_coordinate(edit rng))
 }
 
 test "distances agree with bit-by-bit arithmetic" (from: Position, a: Position, b: Position) {
@@ -55,24 +39,14 @@ fn expect_products_agree(from: Position, a: Position, b: Position) {
   expect from.nearer(b, a) == product_distances.nearer(from, b, a)
 }
 
-// Returns a position that's at most 2^bits away along each axis.
-fn Position.jostled(self, bits: Int, edit rng: random.Rng) -> Position {
-  Position(jostle(@x, bits, edit rng), jostle(@y, bits, edit rng), jostle(@z, bits, edit rng))
-}
-
-fn jostle(n: i128, bits: Int, edit rng: random.Rng) -> i128 {
-  step = ((i128(Int.wrap(rng.next())) << 64) + rng.next()) >> (127 - bits)
-  (n + step).clamp(-max_coordinate, max_coordinate)
-}
-
 test "a game's ships get the answers that full products give" (seed: u64) {
   // These reach about five million light years, 50,000 light years and a kilometre.
   var rng = random.new(seed), ships = List<Position>()
   for _ in 0..2 {
-    galaxy = origin.jostled(105, edit rng)
+    galaxy = jostled(origin, 105, edit rng)
     for _ in 0..2 {
-      station = galaxy.jostled(99, edit rng)
-      for _ in 0..2 { ships.push(station.jostled(40, edit rng)) }
+      station = jostled(galaxy, 99, edit rng)
+      for _ in 0..2 { ships.push(jostled(station, 40, edit rng)) }
     }
   }
 
@@ -88,24 +62,13 @@ test "a game's ships get the answers that full products give" (seed: u64) {
 test "ships that are nearly tied get the answers that full products give" (seed: u64) {
   var rng = random.new(seed)
   for bits in 0..=124 {
-    from = origin.jostled(123, edit rng)
-    ship = from.jostled(if rng.chance(0.5) { 123 } else { rng.between(0, 123) }, edit rng)
+    from = jostled(origin, 123, edit rng)
+    ship = jostled(from, if rng.chance(0.5) { 123 } else { rng.between(0, 123) }, edit rng)
     twin = from.moved_by(ship.y - from.y, ship.x - from.x, ship.z - from.z)
-    expect_products_agree(from, ship, twin.jostled(bits, edit rng))
-    expect_products_agree(from.jostled(bits, edit rng), ship, twin)
-    expect_products_agree(from, ship, ship.jostled(bits, edit rng))
+    expect_products_agree(from, ship, jostled(twin, bits, edit rng))
+    expect_products_agree(jostled(from, bits, edit rng), ship, twin)
+    expect_products_agree(from, ship, jostled(ship, bits, edit rng))
   }
-}
-
-// Returns a coordinate at one end of a cell, and near the origin or an edge of the universe.
-fn cell_end(edit rng: random.Rng) -> i128 {
-  cell = rng.between(-1, 1) * (1 << 61) + rng.between(-3, 3)
-  place = if rng.chance(0.5) { u64.max_value() } else { 0 }
-  ((i128(cell) << 64) + place).clamp(-max_coordinate, max_coordinate)
-}
-
-fn any_landmark(edit rng: random.Rng) -> Position {
-  Position(cell_end(edit rng), cell_end(edit rng), cell_end(edit rng))
 }
 
 // The estimate is furthest out when its factors are largest and the most is cut from them.
@@ -114,7 +77,7 @@ test "ships on the edges of the universe get the answers that full products give
   for _ in 0..300 {
     (from, ship) = (any_landmark(edit rng), any_landmark(edit rng))
     expect_products_agree(from, ship, any_landmark(edit rng))
-    expect_products_agree(from, ship, ship.jostled(rng.between(0, 64), edit rng))
+    expect_products_agree(from, ship, jostled(ship, rng.between(0, 64), edit rng))
   }
 }
 
@@ -123,7 +86,7 @@ test "ships on the edges of the universe get the answers that full products give
 test "the estimate decides a clear lead at one station, from another galaxy" (seed: u64) {
   var rng = random.new(seed)
   station = Position(2_500_000 * light_year, light_year, -light_year)
-  ship = station.jostled(40, edit rng)
+  ship = jostled(station, 40, edit rng)
   neighbour = ship.moved_by(40 * metre, rng.between(-999, 999), rng.between(-999, 999))
   expect estimate.is_decisive(estimate.lead(origin, ship, neighbour))
   expect estimate.is_decisive(estimate.lead(origin, neighbour, ship))
@@ -344,7 +307,7 @@ test "a ship whose position is refused is told what a position should be" {
 
 test "any string that's refused as a position gets that advice, wherever it is" (text: Text) {
   at = json.encode(text)
-  if plain_load(at) is not none { return }
+  if big_integer_reader.load(at) is not none { return }
   expect load_failure<Position>(at) == advice
   expect load_failure<Position?>(at) == advice
   expect load_failure<Set<Position>>("[{at}]") == "\"[0]\": {advice}"
@@ -516,48 +479,12 @@ test "a 256-bit number takes no unit" {
   expect json.try_decode<I256>(`"1 km"`) is none
 }
 
-// Reads a save by other means than the package's, to say what it spells.
-fn plain_load(save: [u8]) -> Position? {
-  text = (try json.try_decode<Text>(try save.utf8())).replace(", ", ",")
-  inside = try text.strip_prefix("(")?.strip_suffix(")")
-  [some(x), some(y), some(z)] =
-    inside.split(',').map(part => plain_coordinate(part)) else return none
-  Position { x, y, z }
-}
-
-fn plain_coordinate(text: Str) -> Coordinate? {
-  (scaled, scale) = try plain_length(text)
-  division = try scaled.div_rem_truncated(scale)
-  if division.remainder.is_zero() { Coordinate.of(try division.quotient.to_i128()) } else { none }
-}
-
-// Returns the nanometres as a numerator and a denominator.
-fn plain_length(text: Str) -> (Integer, Integer)? {
-  unsigned = text.strip_prefix("-") else text.trim_prefix("+")
-  end = unsigned.bytes.find_where(byte => not byte.is_digit() and byte != '.') else unsigned.size
-  parts = unsigned[..end].split('.').list()
-  most_parts = if end == unsigned.size { 1 } else { 2 }
-  if parts.size > most_parts or parts.any(part => part.is_empty()) { return none }
-  unit = Integer.from_i128(try plain_unit(unsigned[end..]))
-  scaled = unit.mul(try Integer.parse_decimal(parts.join("")))
-  scale = Integer.from_int(10).pow(parts.get(1)?.size else 0)
-  (if text.starts_with("-") { scaled.neg() } else { scaled }, scale)
-}
-
-table plain_unit(ending: Str) -> i128? {
-  ""            => 1
-  "m" or " m"   => 1_000_000_000
-  "km" or " km" => 1_000_000_000_000
-  "ly" or " ly" => 9_460_730_472_580_800_000_000_000
-  else          => none
-}
-
 // Returns up to `most` digits, which may be none.
 fn any_digits(most: Int, edit rng: random.Rng) -> Text {
   List.filled_by(rng.between(0, most), _ => "{rng.below(10)}").join("")
 }
 
-test "a decimal in any unit gets the plain reader's answer" (seed: u64) {
+test "a decimal in any unit gets the big-integer reader's answer" (seed: u64) {
   var rng = random.new(seed)
   for _ in 0..20 {
     sign = ["", "+", "-"][rng.below(3)]
@@ -565,9 +492,9 @@ test "a decimal in any unit gets the plain reader's answer" (seed: u64) {
     unit = ["m", " m", "km", " km", "ly", " ly"][rng.below(6)]
     x = "{sign}{any_digits(32, edit rng)}.{fraction}{unit}"
     limit = Integer.from_i128(max_coordinate)
-    if plain_coordinate(x) is some(n) {
+    if big_integer_reader.coordinate(x) is some(n) {
       expect_loads("({x}, 0, 0)", Position(n, 0, 0))
-    } else if plain_length(x) is some((scaled, scale))
+    } else if big_integer_reader.length(x) is some((scaled, scale))
         and scaled.abs().compare(limit.mul(scale)) > 0 {
       expect_refused("({x}, 0, 0)", out_of_range)
     } else {
@@ -590,7 +517,7 @@ test "a save with a byte changed, added or lost gives what it spells, or is refu
 
     for damaged in edits {
       loaded: Position? = json.decode<Position>(damaged) catch _ { none }
-      expect loaded == plain_load(damaged)
+      expect loaded == big_integer_reader.load(damaged)
       if loaded is none
           and damaged.utf8() is some(text)
           and json.try_decode<Text>(text) is not none {
@@ -600,20 +527,9 @@ test "a save with a byte changed, added or lost gives what it spells, or is refu
   }
 }
 
-const far_station = Position { x: 1_500_000 * light_year, y: 2_000_000 * light_year, z: 0 }
-const low_corner = Position { x: -max_coordinate, y: -max_coordinate, z: -max_coordinate }
-const high_corner = Position { x: max_coordinate, y: max_coordinate, z: max_coordinate }
-const diagonal: i128 = 147346587106715120692043727842883538659
-
-fn slow_distance(a: Position, b: Position) -> Bits {
-  square = slow_squared_distance(a, b)
-  root = square.root()
-  if root.times(root) == square { root } else { root.plus(bits_of(1)) }
-}
-
 fn expect_measures_agree(a: Position, b: Position, range: i128) {
   distance = a.distance(b)
-  expect bits_of(distance) == slow_distance(a, b)
+  expect bits_of(distance) == bit_geometry.distance(a, b)
   expect a.is_within(b, distance) and not a.is_within(b, distance - 1)
   expect a.is_within(b, range) == (distance <= range)
 }
@@ -644,36 +560,12 @@ test "a range includes its boundary, and nothing is within a negative one" {
   expect low_corner.is_within(high_corner, i128.max_value())
 }
 
-// Returns the three coordinates after a step that isn't negative.
-fn slow_moved_toward(ship: Position, target: Position, step: i128) -> List<Bits> {
-  (from, to) = (ship.bits(), target.bits())
-  distance = slow_distance(ship, target)
-  if not bits_of(step).is_below(distance) { return to }
-  gaps = slow_gaps(ship, target)
-  var changes = gaps.map(gap => gap.times(bits_of(step)).quotient_and_remainder(distance).0)
-  if step > 0 and changes.all(change => change == bit_arithmetic.zero) {
-    var widest = 0
-    for axis, gap in gaps {
-      if gaps[widest].abs().is_below(gap.abs()) { widest = axis }
-    }
-
-    changes[widest] = bits_of(if gaps[widest].is_negative() { -1 } else { 1 })
-  }
-
-  List.filled_by(3, axis => from[axis].plus(changes[axis]))
-}
-
-fn slow_gaps(from: Position, to: Position) -> List<Bits> {
-  List.filled_by(3, axis => to.bits()[axis].minus(from.bits()[axis]))
-}
-
-fn Position.bits(self) -> List<Bits> { [bits_of(@x), bits_of(@y), bits_of(@z)] }
-
 fn expect_step_agrees(ship: Position, target: Position, step: i128) {
   if step < 0 {
     expect ship.moved_toward(target, step) fails NegativeNumber {}
   } else {
-    expect ship.moved_toward(target, step).bits() == slow_moved_toward(ship, target, step)
+    expect bit_geometry.coordinates(ship.moved_toward(target, step))
+      == bit_geometry.moved_toward(ship, target, step)
   }
 }
 
@@ -685,7 +577,7 @@ test "a step of any size agrees with bit-by-bit arithmetic" (seed: u64) {
   var rng = random.new(seed)
   ship = any_position(edit rng)
   expect_step_agrees(ship, any_position(edit rng), any_coordinate(edit rng).abs())
-  expect_step_agrees(ship, ship.jostled(2, edit rng), rng.between(0, 3))
+  expect_step_agrees(ship, jostled(ship, 2, edit rng), rng.between(0, 3))
 }
 
 // Returns where a ship from the origin is after each tick.
@@ -758,31 +650,9 @@ fn expect_safe_arrival(start: Position, target: Position, step: i128) {
 test "a ship arrives from any distance, and never moves too far on the way" (seed: u64) {
   var rng = random.new(seed)
   ship = if rng.chance(0.5) { any_position(edit rng) } else { any_landmark(edit rng) }
-  for target in [any_position(edit rng), any_landmark(edit rng), ship.jostled(4, edit rng)] {
+  for target in [any_position(edit rng), any_landmark(edit rng), jostled(ship, 4, edit rng)] {
     expect_safe_arrival(ship, target, ship.distance(target) / rng.between(1, 30) + 1)
   }
-}
-
-fn slow_dot(a: [Bits], b: [Bits]) -> Bits {
-  a[0].times(b[0]).plus(a[1].times(b[1])).plus(a[2].times(b[2]))
-}
-
-// Returns the squared distance from the sensor to the leg, as a numerator and a denominator. It
-// uses a cross product, which the package doesn't.
-fn slow_squared_approach(start: Position, end: Position, sensor: Position) -> (Bits, Bits) {
-  (course, sight) = (slow_gaps(start, end), slow_gaps(start, sensor))
-  if not bit_arithmetic.zero.is_below(slow_dot(course, sight)) {
-    return (slow_squared_distance(start, sensor), bits_of(1))
-  }
-
-  if not slow_dot(course, slow_gaps(end, sensor)).is_negative() {
-    return (slow_squared_distance(end, sensor), bits_of(1))
-  }
-
-  cross = [(1, 2), (2, 0), (0, 1)].map(
-    ((i, j)) => course[i].times(sight[j]).minus(course[j].times(sight[i]))
-  )
-  (slow_dot(cross, cross), slow_squared_distance(start, end))
 }
 
 // Searches for the shortest range that the package says the leg passes within.
@@ -808,7 +678,7 @@ fn expect_just_seen(start: Position, end: Position, sensor: Position, range: i12
 fn expect_approach_agrees(start: Position, end: Position, sensor: Position) {
   range = shortest_range(start, end, sensor)
   expect_just_seen(start, end, sensor, range)
-  (numerator, denominator) = slow_squared_approach(start, end, sensor)
+  (numerator, denominator) = bit_geometry.squared_approach(start, end, sensor)
   (enough, short) = (bits_of(range), bits_of(range - 1))
   expect not denominator.times(enough).times(enough).is_below(numerator)
   expect range == 0 or denominator.times(short).times(short).is_below(numerator)
@@ -826,7 +696,7 @@ test "a sensor at any distance from a leg agrees with bit-by-bit arithmetic" (se
   var rng = random.new(seed)
   (start, end) = (any_position(edit rng), any_position(edit rng))
   on_leg = start.moved_toward(end, start.distance(end) >> rng.below(4))
-  expect_approach_agrees(start, end, on_leg.jostled(rng.below(125) >> rng.below(6), edit rng))
+  expect_approach_agrees(start, end, jostled(on_leg, rng.below(125) >> rng.below(6), edit rng))
 }
 
 test "a sensor on the edge of the universe agrees with bit-by-bit arithmetic" (seed: u64) {
