@@ -7,13 +7,13 @@ pub module
 
 import ./estimate
 import ./i256 { I256, NegativeNumber, NotANumber, Overflow }
-import ./leg
 import ./lengths { Length }
 import ./proofs/flight
-import ./proofs/nearest_point
 import ./proofs/arithmetic { share_is_smaller, squares_keep_order }
 import ./square_root
 import ./squares
+
+part position/sensors
 
 // Lengths, in nanometres.
 pub const metre: i128 = 1_000_000_000
@@ -73,26 +73,6 @@ pub spec fn short_move(x: Int, y: Int, z: Int, step: Int, distance: Int) -> (Int
   widest = max(x.abs(), max(y.abs(), z.abs()))
   if x.abs() == widest { return (x.sign(), 0, 0) }
   if y.abs() == widest { (0, y.sign(), 0) } else { (0, 0, z.sign()) }
-}
-
-// A share of the way along a leg. Its point may fall between whole nanometres. A leg's nearest
-// point to a sensor is always at a fraction of the way, so no other points need to be considered.
-pub spec data Fraction { part: Int, whole: Int }
-
-// Whether the point at this fraction is on the leg, and within the sensor's range. Every length is
-// multiplied by `whole`, to make it an integer. It's for use in claims.
-pub spec fn is_seen_at(
-  start: Position,
-  end: Position,
-  sensor: Position,
-  range: Int,
-  at: Fraction,
-) -> Bool {
-  if range < 0 or at.whole <= 0 or at.part < 0 or at.part > at.whole { return false }
-  x = (start.x - sensor.x) * at.whole + (end.x - start.x) * at.part
-  y = (start.y - sensor.y) * at.whole + (end.y - start.y) * at.part
-  z = (start.z - sensor.z) * at.whole + (end.z - start.z) * at.part
-  x * x + y * y + z * z <= (range * at.whole) * (range * at.whole)
 }
 
 // How a point is written. It's for use in claims.
@@ -425,30 +405,6 @@ fn Position.nudged_toward(self, target: Position) -> Position {
   }
 }
 
-// Whether any point of the straight leg from here to `end` is within `range` of the sensor. Both
-// ends count, and so do points between whole nanometres.
-pub fn Position.passes_within(self, end: Position, sensor: Position, range: i128) -> Bool {
-  claim if result {
-    any at: Fraction { is_seen_at(self, end, sensor, range, at) }
-  } by {
-    nearest_point.hit_is_on_the_leg(self, end, sensor, range)
-  }
-
-  claim every at: Fraction {
-    if is_seen_at(self, end, sensor, range, at) { result }
-  } by {
-    nearest_point.no_point_is_missed(self, end, sensor, range, at)
-  }
-
-  claim never panics
-  claim terminates
-  claim never allocates
-
-  @is_within(sensor, range)
-    or end.is_within(sensor, range)
-    or leg.is_flyby(self, end, sensor, range)
-}
-
 // The rules from here on say what a player would notice. None of their claims is in terms of
 // `exact_squared_distance`, so they'd catch a mistake in that too.
 
@@ -574,31 +530,4 @@ spec fn after_step(ship: Position, target: Position, step: Int) -> Position {
   // This never happens, but testing it spares each caller from proving that the position fits.
   if not is_in_range(ship.x + x, ship.y + y, ship.z + z) { return ship }
   Position { x: ship.x + x, y: ship.y + y, z: ship.z + z }
-}
-
-// A ship can't slip past a sensor by flying the leg the other way, or by standing still.
-pub proof fn direction_is_ignored(start: Position, end: Position, sensor: Position, range: i128) {
-  claim start.passes_within(end, sensor, range) == end.passes_within(start, sensor, range)
-  claim start.passes_within(start, sensor, range) == start.is_within(sensor, range)
-
-  nearest_point.reversal_keeps_the_points(start, end, sensor, range)
-  nearest_point.reversal_keeps_the_points(end, start, sensor, range)
-}
-
-// However fast a ship is, it's seen if the middle of its leg is within range.
-pub proof fn no_ship_is_too_fast(
-  start: Position,
-  middle: Position,
-  end: Position,
-  sensor: Position,
-  range: i128,
-) {
-  require start.x + end.x == 2 * middle.x,
-    start.y + end.y == 2 * middle.y,
-    start.z + end.z == 2 * middle.z
-  require middle.is_within(sensor, range)
-
-  claim start.passes_within(end, sensor, range)
-
-  prove is_seen_at(start, end, sensor, range, Fraction { part: 1, whole: 2 })
 }

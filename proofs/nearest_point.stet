@@ -1,5 +1,5 @@
 // Why it's enough to try a leg's two ends, and the nearest point of its line.
-import ../leg { exact_along, is_exact_flyby }
+import ../position/leg { exact_along, is_exact_flyby }
 import ../nanospace { Fraction, Position, are_within, exact_squared_distance, is_seen_at }
 
 // If one of those three is within range, then a point of the leg is.

@@ -1,9 +1,9 @@
 // Decides whether a straight leg comes within a sensor's range somewhere between its two ends.
 //
 // Nothing is divided or rounded, so the comparison takes 512 bits.
-import ./i256 { I256 }
-import ./nanospace { Coordinate, Position, exact_squared_distance }
-import ./proofs/arithmetic { product_is_within }
+import ../i256 { I256 }
+import ../nanospace { Coordinate, Position, exact_squared_distance }
+import ../proofs/arithmetic { product_is_within }
 
 // The dot product of the leg and the line from its start to the sensor. It's how far along the leg
 // the sensor lies, times the leg's length.
