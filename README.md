@@ -170,7 +170,7 @@ bench/game.stet times a made-up fleet of 10,032 ships, at 304 stations in eight 
 | 20 million squared distances, divided and added up | 1.1 s |
 | 2 million squared distances, written in decimal and read back | 0.34 s |
 
-`nearer` first estimates the difference between the two squared distances, and only trusts the estimate if it's larger than its greatest possible error (estimate.stet). Otherwise it works both out in full, which takes 15 to 25 ns. That happens for near ties, and when the point is within some tens of thousands of light years of both ships. From another galaxy, it also happens for ships that are less than about a hundred light years apart. But if the two ships are in one cell of a grid whose side is 18 million km, the estimate is finer, and decides from more than a few hundred light years away. A station is usually in one cell, though one with a coordinate of 0 is on a boundary.
+`nearer` first estimates the difference between the two squared distances, and only trusts the estimate if it's larger than its greatest possible error (position/estimate.stet). Otherwise it works both out in full, which takes 15 to 25 ns. That happens for near ties, and when the point is within some tens of thousands of light years of both ships. From another galaxy, it also happens for ships that are less than about a hundred light years apart. But if the two ships are in one cell of a grid whose side is 18 million km, the estimate is finer, and decides from more than a few hundred light years away. A station is usually in one cell, though one with a coordinate of 0 is on a boundary.
 
 bench/main.stet times ten million comparisons and a million divisions, which take about 0.15 s, and bench/unusual.stet times ties, close ships and small numbers.
 

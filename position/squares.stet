@@ -1,8 +1,8 @@
 // Works out a squared distance with nine multiplications.
 import u128
-import ./nanospace { Coordinate, Position, exact_squared_distance }
-import ./proofs/arithmetic { product_is_within }
-import ./u256 { U256 }
+import ../nanospace { Coordinate, Position, exact_squared_distance }
+import ../proofs/arithmetic { product_is_within }
+import ../u256 { U256 }
 
 // The difference between two coordinates, which is high * 2^64 + low. Both halves are signed, so
 // that a negative gap needs no correction.

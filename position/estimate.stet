@@ -6,8 +6,8 @@
 //
 // A cell is a cube whose side is 2^64 nm, or 18 million km, so a coordinate's high limb names a
 // cell and its low limb is the place in that cell.
-import ./nanospace { Coordinate, Position, exact_squared_distance }
-import ./proofs/arithmetic { product_is_within }
+import ../nanospace { Coordinate, Position, exact_squared_distance }
+import ../proofs/arithmetic { product_is_within }
 
 // One axis's share of the lead.
 spec fn exact_term(from: Int, first: Int, second: Int) -> Int {
