@@ -1,7 +1,11 @@
 import big { Integer }
-import json { Json }
+import json
 import random
 import ./models/big_integer_reader
+import ./position/load_checks {
+  Ship, advice, expect_loads, expect_refused, heron_at, load_failure, not_a_position, out_of_range,
+  too_far,
+}
 import ./sample_positions { any_coordinate, any_position }
 
 test "a position beyond the edge is reported" {
@@ -43,29 +47,21 @@ test "a plus sign, leading zeros, a negative zero and a missing space are accept
   ship = Position.parse("(+007,{each("", " ")}-0,{each("", " ")}-12)")
   expect ship == Position(7, 0, -12)
   expect "{ship}" == "(7, 0, -12)"
-  expect Position.parse("(0, 0, {"0".repeat(100)}5)") == Position(0, 0, 5)
+  expect_loads("(0, 0, {"0".repeat(100)}5)", Position(0, 0, 5))
 }
 
 test "the edges of the universe are read, and a nanometre beyond them is reported" {
   edge = "4253529586511730793292182592897102643"  // This is 2^125 without its last digit.
-  expect Position.parse("({edge}2, -{edge}2, 0)") == Position(max_coordinate, -max_coordinate, 0)
-  expect Position.parse("({edge}3, -{edge}2, 0)") fails Overflow {}
-  expect Position.parse("({edge}2, -{edge}3, 0)") fails Overflow {}
+  expect_loads("({edge}2, -{edge}2, 0)", Position(max_coordinate, -max_coordinate, 0))
+  expect_refused("({edge}3, -{edge}2, 0)", out_of_range)
+  expect_refused("({edge}2, -{edge}3, 0)", out_of_range)
 }
-
-// These are 2^125 + 1, then 2^128 + 5 and 2^256 + 5, which would wrap to 5, and a hundred nines.
-const too_far: List<Text> = [
-  "42535295865117307932921825928971026433",
-  "340282366920938463463374607431768211461",
-  "115792089237316195423570985008687907853269984665640564039457584007913129639941",
-  "9".repeat(100),
-]
 
 test "a coordinate that's out of range is reported, however many digits it has" {
   far = "{each("", "-")}{each(too_far)}"
-  expect Position.parse("({far}, 0, 0)") fails Overflow {}
-  expect Position.parse("(0, {far}, 0)") fails Overflow {}
-  expect Position.parse("(0, 0, {far})") fails Overflow {}
+  expect_refused("({far}, 0, 0)", out_of_range)
+  expect_refused("(0, {far}, 0)", out_of_range)
+  expect_refused("(0, 0, {far})", out_of_range)
 }
 
 test "text without three coordinates in round brackets isn't a position" {
@@ -88,7 +84,7 @@ test "text without three coordinates in round brackets isn't a position" {
     "(1, 2, ٣)",
   )
 
-  expect Position.parse(text) fails NotAPosition {}
+  expect_refused(text, not_a_position)
 }
 
 test "text with any space but the one after a comma isn't a position" {
@@ -104,22 +100,18 @@ test "text with any space but the one after a comma isn't a position" {
     "(1, - 2, 3)",
   )
 
-  expect Position.parse(text) fails NotAPosition {}
+  expect_refused(text, not_a_position)
 }
 
 test "text that's malformed and out of range isn't a position, whichever comes first" {
   far = each(too_far)
   text = each("({far}, 0, x)", "(x, 0, {far})", "(0, {far}x, 0)", "({far}, 0, 0, 0)", "({far}, 0)")
-  expect Position.parse(text) fails NotAPosition {}
+  expect_refused(text, not_a_position)
 }
 
 test "the failure to read a position says what went wrong" {
   expect "{NotAPosition {}}" == "the text isn't a position"
 }
-
-data Ship is Json { name: Text, at: Position }
-
-fn heron_at(at: Str) -> Text { `{"name":"Heron","at":` + at + `}` }
 
 test "a ship is saved with its position's text in quotes, and loads as it was" {
   heron = Ship { name: "Heron", at: Position(1, -2, 0) }
@@ -146,14 +138,6 @@ test "a ship is refused if its position is out of range, or is any other JSON" {
   )
 
   expect json.decode<Ship>(heron_at(at)) fails json.Error { path: "at", .. }
-}
-
-const advice = "must be a position such as (4.2 ly, 1.5 km, 20 m), "
-  + "within the universe and no finer than a nanometre"
-
-fn load_failure<T: Json + Owned>(save: Str) -> Text? {
-  _ = json.decode<T>(save) catch e { return "{e}" }
-  none
 }
 
 test "a ship whose position is refused is told what a position should be" {
@@ -196,20 +180,6 @@ test "other failures to load keep their own wording" {
   expect load_failure<Ship>(heron_at("null")) == `"at": is null`
   expect load_failure<I256>(`"4.2"`) == "isn't valid"
 }
-
-// The text gives this position, by itself and inside a ship's JSON.
-fn expect_loads(text: Str, position: Position) {
-  expect Position.parse(text) == position
-  expect json.decode<Ship>(heron_at(json.encode(text))).at == position
-}
-
-fn expect_refused(text: Str, reason: Str) {
-  expect ("{Position.parse(text)}" catch e { "{e}" }) == reason
-  expect load_failure<Ship>(heron_at(json.encode(text))) == "\"at\": {advice}"
-}
-
-const not_a_position = "the text isn't a position"
-const out_of_range = "the number is out of range"
 
 test "each coordinate has its own unit, after one space or none" {
   expect_loads("(1km,1000 m,1000000000000)", Position(kilometre, kilometre, kilometre))
