@@ -8,7 +8,7 @@ pub module
 import ./i256 { I256, NotANumber, Overflow }
 import ./lengths { Length }
 
-part position/distances, position/flight, position/sensors
+part position/distances, position/flight, position/saving, position/sensors
 
 // Lengths, in nanometres.
 pub const metre: i128 = 1_000_000_000
@@ -44,11 +44,6 @@ NotAPosition is Shown {
 // Whether a point is within the universe.
 pub spec fn is_in_range(x: Int, y: Int, z: Int) -> Bool {
   x.abs() <= max_coordinate and y.abs() <= max_coordinate and z.abs() <= max_coordinate
-}
-
-// How a point is written. It's for use in claims.
-pub spec fn position_text(x: Int, y: Int, z: Int) -> List<u8> {
-  "(" + signed_decimal(x) + ", " + signed_decimal(y) + ", " + signed_decimal(z) + ")"
 }
 
 // The point that a text spells, however far out it is. It's none if the text has the wrong form, or
@@ -176,45 +171,6 @@ fn parse_coordinate(text: Str) -> Reading fails NotAPosition {
 
   n = Coordinate.of(length.nanometres) else return :too_far
   if length.is_exact { :exact(n) } else { :between_nanometres }
-}
-
-// A format gives this one reason for any text that it refuses as a position.
-const misfit_reason = "must be a position such as (4.2 ly, 1.5 km, 20 m), "
-  + "within the universe and no finer than a nanometre"
-
-// Formats such as JSON write a position as its text, and read it as `parse` does.
-pub Position is Shown, FromText {
-  misfit = misfit_reason
-
-  // A format's proof that a position reads back goes by this, and by what `read` claims of it.
-  spec fn printed(self) -> List<u8> { position_text(@x, @y, @z) }
-
-  fn read(text: Str) -> Position? {
-    claim (result is not none) == (spelled_point(text) is some((x, y, z)) and is_in_range(x, y, z))
-    claim if result is some(p) { spelled_point(text) == some((p.x, p.y, p.z)) }
-    claim every p: Position {
-      if text.bytes == position_text(p.x, p.y, p.z) { result == p }
-    } by {
-      text_spells_its_point(p.x, p.y, p.z)
-    }
-
-    claim never panics
-
-    Position.parse(text) catch _ { none }
-  }
-
-  // Returns the coordinates in nanometres, such as `(1, -2, 0)`, as `"{p}"` does.
-  fn text(self) -> Text {
-    claim result == position_text(@x, @y, @z)
-    claim never panics
-    claim terminates
-
-    "({I256(@x)}, {I256(@y)}, {I256(@z)})"
-  }
-}
-
-internal proof fn text_spells_its_point(x: Int, y: Int, z: Int) {
-  claim spelled_point(position_text(x, y, z)) == some((x, y, z))
 }
 
 // The next three laws limit a text's size, since a proof's text could be of any length. Every text
