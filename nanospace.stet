@@ -1,14 +1,14 @@
 // Ship positions in nanometres, whose distances compare exactly.
 //
-// Distances are compared as their squares, which are whole numbers, so no comparison is rounded.
-// The squares are the 256-bit integers of the i256 module.
+// This file has the position itself. Each other subject is a part in position/, where its spec,
+// code and laws are together, and its tests are beside it.
 
 pub module
 
-import ./i256 { I256, NotANumber, Overflow }
-import ./lengths { Length }
+import ./i256 { I256, Overflow }
 
-part position/distances, position/flight, position/saving, position/sensors, position/text
+part position/distances, position/flight, position/sensors
+part position/saving, position/text, position/units, proofs/units
 
 // Lengths, in nanometres.
 pub const metre: i128 = 1_000_000_000
@@ -67,43 +67,4 @@ fn coordinate(n: i128) -> Coordinate { Coordinate.of(n) else fail Overflow {} }
 
 fn moved(from: Coordinate, step: i128) -> Coordinate {
   coordinate(from.checked_add(step) else fail Overflow {})
-}
-
-// Texts that spell the same lengths give the same position, or are both refused.
-pub proof fn units_make_no_difference(one: Str, other: Str) {
-  require one.size <= Size.max_items(), other.size <= Size.max_items()
-  require spelled_lengths(one) is some((x, y, z))
-    and spelled_lengths(other) is some((a, b, c))
-    and x.is_same_as(a)
-    and y.is_same_as(b)
-    and z.is_same_as(c)
-
-  claim Position.read(one) == Position.read(other)
-
-  if spelled_lengths(one) is some((x, y, z)) and spelled_lengths(other) is some((a, b, c)) {
-    lengths.same_lengths_are_as_whole(x, a)
-    lengths.same_lengths_are_as_whole(y, b)
-    lengths.same_lengths_are_as_whole(z, c)
-  }
-}
-
-// Each unit is the package's own. This isn't stated in terms of `spelled_point`, so it would catch
-// a mistake in that too.
-pub proof fn units_are_the_constants(text: Str, x: Int, y: Int, z: Int) {
-  require text.size <= Size.max_items()
-  require text.bytes
-    == "(" + signed_decimal(x) + " ly, " + signed_decimal(y) + " km, " + signed_decimal(z) + " m)"
-  require is_in_range(x * light_year, y * kilometre, z * metre)
-
-  claim Position.read(text) is some(p)
-    and p.x == x * light_year
-    and p.y == y * kilometre
-    and p.z == z * metre
-
-  prove coordinate_texts(text)
-    == some((signed_decimal(x) + " ly", signed_decimal(y) + " km", signed_decimal(z) + " m"))
-
-  lengths.whole_units_are_spelled(x)
-  lengths.whole_units_are_spelled(y)
-  lengths.whole_units_are_spelled(z)
 }

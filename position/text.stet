@@ -29,7 +29,7 @@ spec fn is_too_far(length: Length) -> Bool {
 
 spec fn spelled_lengths(text: [u8]) -> (Length, Length, Length)? {
   (x, y, z) = try coordinate_texts(text)
-  (try lengths.spelled(x), try lengths.spelled(y), try lengths.spelled(z))
+  (try spelled_length(x), try spelled_length(y), try spelled_length(z))
 }
 
 spec fn coordinate_texts(text: [u8]) -> ([u8], [u8], [u8])? {
@@ -81,8 +81,8 @@ fn split_coordinates(text: Str) -> (Str, Str, Str)? {
 type Reading = exact(Coordinate) | between_nanometres | too_far
 
 fn parse_coordinate(text: Str) -> Reading fails NotAPosition {
-  claim fails == (lengths.spelled(text) is none)
-  claim if succeeds and lengths.spelled(text) is some(length) {
+  claim fails == (spelled_length(text) is none)
+  claim if succeeds and spelled_length(text) is some(length) {
     match result {
       :exact(n) => length.whole_nanometres() == some(n) and not is_too_far(length)
       :between_nanometres => length.whole_nanometres() is none and not is_too_far(length)
@@ -90,15 +90,15 @@ fn parse_coordinate(text: Str) -> Reading fails NotAPosition {
     }
   }
 
-  length = lengths.parse(text) catch e {
+  length = parse_length(text) catch e {
     match e {
       Overflow(_) => return :too_far
       NotANumber(_) => fail NotAPosition {}
     }
   }
 
-  proof if lengths.spelled(text) is some(exact) {
-    lengths.rounding_hides_nothing(exact, length.nanometres, length.is_exact)
+  proof if spelled_length(text) is some(exact) {
+    rounding_hides_nothing(exact, length.nanometres, length.is_exact)
   }
 
   n = Coordinate.of(length.nanometres) else return :too_far

@@ -1,8 +1,8 @@
 // Why reading a decimal in two parts, and rounding at each digit, gives the length that it spells.
-part of lengths
+part of nanospace
 
 // A rounded length shows whether the true one is whole, and whether it's within either limit.
-pub proof fn rounding_hides_nothing(length: Length, nanometres: Int, is_exact: Bool) {
+proof fn rounding_hides_nothing(length: Length, nanometres: Int, is_exact: Bool) {
   require length.rounds_to(nanometres, is_exact)
 
   claim length.whole_nanometres() == if is_exact { some(nanometres) } else { none }
@@ -41,14 +41,16 @@ proof fn parts_add_up(whole: [u8], fraction: [u8], unit: Int, extra: Int, is_exa
   }
 }
 
-pub proof fn same_lengths_are_as_whole(one: Length, other: Length) {
+proof fn same_lengths_are_as_whole(one: Length, other: Length) {
   require one.is_same_as(other)
 
   claim one.whole_nanometres() == other.whole_nanometres()
 }
 
-pub proof fn whole_units_are_spelled(n: Int) {
-  claim spelled(signed_decimal(n) + " ly") == some(Length { scaled: n * light_year, scale: 1 })
-  claim spelled(signed_decimal(n) + " km") == some(Length { scaled: n * kilometre, scale: 1 })
-  claim spelled(signed_decimal(n) + " m") == some(Length { scaled: n * metre, scale: 1 })
+proof fn whole_units_are_spelled(n: Int) {
+  claim spelled_length(signed_decimal(n) + " ly")
+    == some(Length { scaled: n * light_year, scale: 1 })
+  claim spelled_length(signed_decimal(n) + " km")
+    == some(Length { scaled: n * kilometre, scale: 1 })
+  claim spelled_length(signed_decimal(n) + " m") == some(Length { scaled: n * metre, scale: 1 })
 }

@@ -1,32 +1,31 @@
-// Reads a length such as `-1.5 km`, and gives it in nanometres.
-import ./decimal_digits { are_digits }
-import ./i256 { I256, NotANumber, Overflow }
-import ./nanospace { kilometre, light_year, max_coordinate, metre }
+// Reads one coordinate, such as `-1.5 km`, and gives it in nanometres.
+part of nanospace
 
-part proofs/lengths
+import ../decimal_digits { are_digits }
+import ../i256 { NotANumber }
 
 // A length of `scaled` / `scale` nanometres, which may fall between two whole ones.
-pub spec data Length { scaled: Int, scale: Int }
+spec data Length { scaled: Int, scale: Int }
 
-pub spec fn Length.whole_nanometres(self) -> Int? {
+spec fn Length.whole_nanometres(self) -> Int? {
   claim if result is some(n) { @scaled == n * @scale and @scale > 0 }
 
   if @scale > 0 and @scaled % @scale == 0 { @scaled / @scale } else { none }
 }
 
-pub spec fn Length.is_same_as(self, other: Length) -> Bool {
+spec fn Length.is_same_as(self, other: Length) -> Bool {
   @scale > 0 and other.scale > 0 and @scaled * other.scale == other.scaled * @scale
 }
 
-pub spec fn Length.is_within(self, low: Int, high: Int) -> Bool {
+spec fn Length.is_within(self, low: Int, high: Int) -> Bool {
   low * @scale <= @scaled <= high * @scale
 }
 
-pub spec fn Length.fits_in_i128(self) -> Bool { @is_within(-(1 << 127), (1 << 127) - 1) }
+spec fn Length.fits_in_i128(self) -> Bool { @is_within(-(1 << 127), (1 << 127) - 1) }
 
 // The length that a text spells, however long or fine it is, or none if the text has the wrong
 // form.
-pub spec fn spelled(text: [u8]) -> Length? {
+spec fn spelled_length(text: [u8]) -> Length? {
   if parsed_int(text) is some(n) { return Length { scaled: n, scale: 1 } }
   (number, unit) = try number_and_unit(text)
   spelled_in(number, unit)
@@ -52,20 +51,20 @@ spec fn spelled_in(number: [u8], unit: Int) -> Length? {
 }
 
 // A length that's rounded away from zero, so that it's beyond a limit whenever the true one is.
-pub data Rounded { nanometres: i128, is_exact: Bool = true }
+data Rounded { nanometres: i128, is_exact: Bool = true }
 
-pub spec fn Length.rounds_to(self, nanometres: Int, is_exact: Bool) -> Bool {
+spec fn Length.rounds_to(self, nanometres: Int, is_exact: Bool) -> Bool {
   excess = nanometres * @scale - @scaled
   is_exact == (excess == 0)
     and if @scaled < 0 { -@scale < excess <= 0 } else { 0 <= excess < @scale }
 }
 
 // A length with no unit is in nanometres already, and can't have a point.
-pub inline fn parse(text: Str) -> Rounded fails NotANumber | Overflow {
-  claim (fails NotANumber) == (spelled(text) is none)
-  claim (fails Overflow) == (spelled(text) is some(length) and not length.fits_in_i128())
+inline fn parse_length(text: Str) -> Rounded fails NotANumber | Overflow {
+  claim (fails NotANumber) == (spelled_length(text) is none)
+  claim (fails Overflow) == (spelled_length(text) is some(length) and not length.fits_in_i128())
   claim if succeeds {
-    spelled(text) is some(length) and length.rounds_to(result.nanometres, result.is_exact)
+    spelled_length(text) is some(length) and length.rounds_to(result.nanometres, result.is_exact)
   }
 
   // A save has no units, so it's tried that way first, and doesn't pay for looking for them.
@@ -151,4 +150,45 @@ fn fraction_of(unit: Unit, digits: [u8]) -> Rounded fails NotANumber {
   }
 
   Rounded { nanometres, is_exact }
+}
+
+// These laws limit a text's size for the reason that `plain_text_is_in_nanometres` gives.
+
+// Texts that spell the same lengths give the same position, or are both refused.
+pub proof fn units_make_no_difference(one: Str, other: Str) {
+  require one.size <= Size.max_items(), other.size <= Size.max_items()
+  require spelled_lengths(one) is some((x, y, z))
+    and spelled_lengths(other) is some((a, b, c))
+    and x.is_same_as(a)
+    and y.is_same_as(b)
+    and z.is_same_as(c)
+
+  claim Position.read(one) == Position.read(other)
+
+  if spelled_lengths(one) is some((x, y, z)) and spelled_lengths(other) is some((a, b, c)) {
+    same_lengths_are_as_whole(x, a)
+    same_lengths_are_as_whole(y, b)
+    same_lengths_are_as_whole(z, c)
+  }
+}
+
+// Each unit is the package's own. This isn't stated in terms of `spelled_point`, so it would catch
+// a mistake in that too.
+pub proof fn units_are_the_constants(text: Str, x: Int, y: Int, z: Int) {
+  require text.size <= Size.max_items()
+  require text.bytes
+    == "(" + signed_decimal(x) + " ly, " + signed_decimal(y) + " km, " + signed_decimal(z) + " m)"
+  require is_in_range(x * light_year, y * kilometre, z * metre)
+
+  claim Position.read(text) is some(p)
+    and p.x == x * light_year
+    and p.y == y * kilometre
+    and p.z == z * metre
+
+  prove coordinate_texts(text)
+    == some((signed_decimal(x) + " ly", signed_decimal(y) + " km", signed_decimal(z) + " m"))
+
+  whole_units_are_spelled(x)
+  whole_units_are_spelled(y)
+  whole_units_are_spelled(z)
 }
