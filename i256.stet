@@ -99,9 +99,16 @@ pub fn I256.to_i128(self) -> i128 fails Overflow {
   claim never panics
   claim never allocates
 
-  low = (i128(Int.wrap(@limb1)) << 64) + @limb0
+  low = @low_half()
   if I256(low) != self { fail Overflow {} }
   low
+}
+
+// Returns the two lower limbs, as a signed number.
+internal inline fn I256.low_half(self) -> i128 {
+  claim if -(1 << 127) <= @value() < 1 << 127 { result == @value() }
+
+  (i128(Int.wrap(@limb1)) << 64) + @limb0
 }
 
 // Takes the four limbs of a number in two's complement, with the lowest first.

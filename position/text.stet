@@ -1,4 +1,5 @@
 // Reads a position's text. Its grammar comes first, as spec functions, and then the parser.
+// units.stet has both of those for a single coordinate.
 part of nanospace
 
 // The text isn't three coordinates in round brackets, as `Position.parse` describes.
@@ -18,13 +19,7 @@ pub spec fn spelled_point(text: [u8]) -> (Int, Int, Int)? {
 // Whether a text has the right form and is beyond the universe, even by less than a nanometre. It's
 // for use in claims.
 pub spec fn is_spelled_too_far(text: [u8]) -> Bool {
-  spelled_lengths(text) is some((x, y, z)) and (is_too_far(x) or is_too_far(y) or is_too_far(z))
-}
-
-spec fn is_too_far(length: Length) -> Bool {
-  claim if length.whole_nanometres() is some(n) { result == (n.abs() > max_coordinate) }
-
-  not length.is_within(-max_coordinate, max_coordinate)
+  spelled_lengths(text) is some((x, y, z)) and (x.is_too_far() or y.is_too_far() or z.is_too_far())
 }
 
 spec fn spelled_lengths(text: [u8]) -> (Length, Length, Length)? {
@@ -55,9 +50,9 @@ pub fn Position.parse(text: Str) -> Position fails NotAPosition | Overflow {
   claim terminates
   claim never allocates
 
+  // The wrong form fails at once, so it wins over a coordinate that's too far. That in turn wins
+  // over one that's between two nanometres.
   (x_text, y_text, z_text) = split_coordinates(text) else fail NotAPosition {}
-
-  // All three are read before an overflow is reported, since a later one may be malformed.
   match (parse_coordinate(x_text), parse_coordinate(y_text), parse_coordinate(z_text)) {
     (:exact(x), :exact(y), :exact(z)) => Position { x, y, z }
     (:too_far, _, _) | (_, :too_far, _) | (_, _, :too_far) => fail Overflow {}
@@ -75,34 +70,6 @@ fn split_coordinates(text: Str) -> (Str, Str, Str)? {
   (y, some(z)) = rest.cut(',') else return none
   if z.has(',') { return none }
   (x, y.trim_prefix(" "), z.trim_prefix(" "))
-}
-
-// What a coordinate of the right form turns out to be.
-type Reading = exact(Coordinate) | between_nanometres | too_far
-
-fn parse_coordinate(text: Str) -> Reading fails NotAPosition {
-  claim fails == (spelled_length(text) is none)
-  claim if succeeds and spelled_length(text) is some(length) {
-    match result {
-      :exact(n) => length.whole_nanometres() == some(n) and not is_too_far(length)
-      :between_nanometres => length.whole_nanometres() is none and not is_too_far(length)
-      :too_far => is_too_far(length)
-    }
-  }
-
-  length = parse_length(text) catch e {
-    match e {
-      Overflow(_) => return :too_far
-      NotANumber(_) => fail NotAPosition {}
-    }
-  }
-
-  proof if spelled_length(text) is some(exact) {
-    rounding_hides_nothing(exact, length.nanometres, length.is_exact)
-  }
-
-  n = Coordinate.of(length.nanometres) else return :too_far
-  if length.is_exact { :exact(n) } else { :between_nanometres }
 }
 
 // Three whole numbers are read as nanometres.

@@ -17,11 +17,11 @@ spec fn Length.is_same_as(self, other: Length) -> Bool {
   @scale > 0 and other.scale > 0 and @scaled * other.scale == other.scaled * @scale
 }
 
-spec fn Length.is_within(self, low: Int, high: Int) -> Bool {
-  low * @scale <= @scaled <= high * @scale
-}
+spec fn Length.is_too_far(self) -> Bool {
+  claim if @whole_nanometres() is some(n) { result == (n.abs() > max_coordinate) }
 
-spec fn Length.fits_in_i128(self) -> Bool { @is_within(-(1 << 127), (1 << 127) - 1) }
+  not (-max_coordinate * @scale <= @scaled <= max_coordinate * @scale)
+}
 
 // The length that a text spells, however long or fine it is, or none if the text has the wrong
 // form.
@@ -50,48 +50,61 @@ spec fn spelled_in(number: [u8], unit: Int) -> Length? {
   Length { scaled: (try parsed_int(whole + fraction)) * unit, scale: pow10(fraction.size) }
 }
 
-// A length that's rounded away from zero, so that it's beyond a limit whenever the true one is.
-data Rounded { nanometres: i128, is_exact: Bool = true }
+// What a coordinate of the right form turns out to be.
+type Outcome = exact(Coordinate) | between_nanometres | too_far
 
+spec fn Length.has_outcome(self, outcome: Outcome) -> Bool {
+  match outcome {
+    :exact(n) => @whole_nanometres() == some(n) and not @is_too_far()
+    :between_nanometres => @whole_nanometres() is none and not @is_too_far()
+    :too_far => @is_too_far()
+  }
+}
+
+// Whether a length is this many nanometres when it's rounded away from zero. Rounded that way, it's
+// beyond a limit whenever the true one is.
 spec fn Length.rounds_to(self, nanometres: Int, is_exact: Bool) -> Bool {
   excess = nanometres * @scale - @scaled
   is_exact == (excess == 0)
     and if @scaled < 0 { -@scale < excess <= 0 } else { 0 <= excess < @scale }
 }
 
-// A length with no unit is in nanometres already, and can't have a point.
-inline fn parse_length(text: Str) -> Rounded fails NotANumber | Overflow {
-  claim (fails NotANumber) == (spelled_length(text) is none)
-  claim (fails Overflow) == (spelled_length(text) is some(length) and not length.fits_in_i128())
+// Fails only if the text has the wrong form. With no unit, it's in nanometres and has no point.
+inline fn parse_coordinate(text: Str) -> Outcome fails NotAPosition {
+  claim fails == (spelled_length(text) is none)
   claim if succeeds {
-    spelled_length(text) is some(length) and length.rounds_to(result.nanometres, result.is_exact)
+    spelled_length(text) is some(length) and length.has_outcome(result)
   }
 
   // A save has no units, so it's tried that way first, and doesn't pay for looking for them.
-  number = I256.parse(text) catch NotANumber(_) { return parse_with_unit(text) }
-  Rounded { nanometres: number.to_i128() }
+  nanometres = I256.parse(text) catch e {
+    match e {
+      NotANumber(_) => return parse_with_unit(text)
+      Overflow(_) => return :too_far
+    }
+  }
+
+  outcome_of(nanometres, true)
 }
 
-fn parse_with_unit(text: Str) -> Rounded fails NotANumber | Overflow {
-  (number, unit) = split_unit(text) else fail NotANumber {}
+fn parse_with_unit(text: Str) -> Outcome fails NotAPosition {
+  (number, unit) = split_unit(text) else fail NotAPosition {}
   parse_in(number, unit)
 }
 
-fn parse_in(number: Str, unit: Unit) -> Rounded fails NotANumber | Overflow {
-  claim (fails NotANumber) == (spelled_in(number, unit) is none)
-  claim (fails Overflow) == (spelled_in(number, unit) is some(length) and not length.fits_in_i128())
+fn parse_in(number: Str, unit: Unit) -> Outcome fails NotAPosition {
+  claim fails == (spelled_in(number, unit) is none)
   claim if succeeds {
-    spelled_in(number, unit) is some(length)
-      and length.rounds_to(result.nanometres, result.is_exact)
+    spelled_in(number, unit) is some(length) and length.has_outcome(result)
   }
 
   (whole, fraction) = number.cut('.')
 
-  // The fraction is read first, since it may be malformed even if the whole part overflows.
+  // The fraction is read first, since it may be malformed even if the whole part is too far.
   rest = if fraction is some(digits) {
     fraction_of(unit, digits)
   } else {
-    Rounded { nanometres: 0 }
+    Rounded { nanometres: 0, is_exact: true }
   }
 
   // The sign is taken from the text, since the whole part of `-0.5` has none.
@@ -104,8 +117,20 @@ fn parse_in(number: Str, unit: Unit) -> Rounded fails NotANumber | Overflow {
     rounding_hides_nothing(length, count * unit + extra, rest.is_exact)
   }
 
-  total = I256.parse(whole).mul(I256(unit)).add(I256(extra))
-  Rounded { nanometres: total.to_i128(), is_exact: rest.is_exact }
+  nanometres = I256.parse(whole).mul(I256(unit)).add(I256(extra)) catch e {
+    match e {
+      NotANumber(_) => fail NotAPosition {}
+      Overflow(_) => return :too_far
+    }
+  }
+
+  outcome_of(nanometres, rest.is_exact)
+}
+
+// Judges a length that's been rounded away from zero. Only this checks the universe's range.
+inline fn outcome_of(nanometres: I256, is_exact: Bool) -> Outcome {
+  if not (I256(-max_coordinate) <= nanometres <= I256(max_coordinate)) { return :too_far }
+  if is_exact { :exact(nanometres.low_half()) } else { :between_nanometres }
 }
 
 type Unit = i128 where metre <= it <= light_year
@@ -127,22 +152,25 @@ spec fn share(digits: [u8], unit: Int) -> Length {
   Length { scaled: value_of_digits(digits, 10) * unit, scale: pow10(digits.size) }
 }
 
-// Works that out from the last digit to the first, dividing by ten each time, so that the total
+// That share, rounded up.
+data Rounded { nanometres: i128, is_exact: Bool }
+
+// Works it out from the last digit to the first, dividing by ten each time, so that the total
 // stays within one unit however many digits there are.
-fn fraction_of(unit: Unit, digits: [u8]) -> Rounded fails NotANumber {
+fn fraction_of(unit: Unit, digits: [u8]) -> Rounded fails NotAPosition {
   claim fails == (digits.is_empty() or not are_digits(digits))
   claim if succeeds { 0 <= result.nanometres <= unit }
   claim if succeeds {
     share(digits, unit).rounds_to(result.nanometres, result.is_exact)
   }
 
-  if digits.is_empty() { fail NotANumber {} }
+  if digits.is_empty() { fail NotAPosition {} }
   var nanometres = i128(0), is_exact = true
   for at, byte in reverse digits {
     // The total is the share that the digits read so far would stand for by themselves.
     invariant share(digits[at..], unit).rounds_to(nanometres, is_exact)
 
-    if not byte.is_digit() { fail NotANumber {} }
+    if not byte.is_digit() { fail NotAPosition {} }
     proof digit_goes_in_front(digits[at..], unit, nanometres, is_exact)
     tenths = i128(byte - '0') * unit + nanometres
     nanometres = (tenths + 9) / 10

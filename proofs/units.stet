@@ -1,13 +1,12 @@
 // Why reading a decimal in two parts, and rounding at each digit, gives the length that it spells.
 part of nanospace
 
-// A rounded length shows whether the true one is whole, and whether it's within either limit.
+// A rounded length shows whether the true one is whole, and whether it's too far.
 proof fn rounding_hides_nothing(length: Length, nanometres: Int, is_exact: Bool) {
   require length.rounds_to(nanometres, is_exact)
 
   claim length.whole_nanometres() == if is_exact { some(nanometres) } else { none }
-  claim length.fits_in_i128() == (-(1 << 127) <= nanometres < 1 << 127)
-  claim length.is_within(-max_coordinate, max_coordinate) == (nanometres.abs() <= max_coordinate)
+  claim length.is_too_far() == (nanometres.abs() > max_coordinate)
 }
 
 // Rounding up at each digit is the same as rounding up once.
