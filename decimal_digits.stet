@@ -4,7 +4,7 @@
 // convert all eight at once.
 import ./division
 import ./limbs { raised }
-import ./u256 { Length, U256 }
+import ./u256 { LimbCount, U256 }
 
 part proofs/decimal_digits
 
@@ -106,7 +106,7 @@ inline fn count_leading_zeros(digits: [u8; max_size]) -> Int {
 
 // Writes the number's last 24 digits, and returns what's above them, which has to fit in `length`
 // limbs. Dividing by 10^24 is a shift by 24 bits and a division by 5^24, which is only one limb.
-inline fn write_lowest_24(edit out: [u8], number: U256, length: Length) -> U256 {
+inline fn write_lowest_24(edit out: [u8], number: U256, length: LimbCount) -> U256 {
   proved require out.size == 24 and number.value() < raised(pow10(24), length)
   claim spells(out, number.value() - result.value() * pow10(24))
 

@@ -5,14 +5,14 @@
 // the divisor's top bit. It's then never too small, and is too large by at most 2. The other limbs
 // don't affect the guess, so they aren't shifted, and the remainder needn't be shifted back.
 import ./limbs { raised }
-import ./u256 { Length, U256 }
+import ./u256 { LimbCount, U256 }
 
 part proofs/division
 
 type Shift = Int where 0 <= it < 64
 
 // `leading` is the top limb after normalising.
-type Divisor { number: U256, length: Length, shift: Shift, leading: u64 }
+type Divisor { number: U256, length: LimbCount, shift: Shift, leading: u64 }
 
 // This isn't a claim on the type, since a game's release only proves one of those if the game runs
 // code that makes the type. A game that never divides couldn't then rely on a law about distances.
@@ -94,7 +94,7 @@ pub inline fn divide(x: U256, y: U256) -> (U256, U256)? {
 
 // Divides by one limb, and returns the quotient and the remainder. The caller says how many limbs
 // the quotient fits in, since each takes a step.
-pub inline fn divide_short(x: U256, divisor: u64, length: Length) -> (U256, u64) {
+pub inline fn divide_short(x: U256, divisor: u64, length: LimbCount) -> (U256, u64) {
   require divisor != 0
   proved require x.value() < raised(divisor, length)
   claim is_division(x.value(), divisor, result.0.value(), result.1)
@@ -108,7 +108,7 @@ pub inline fn divide_short(x: U256, divisor: u64, length: Length) -> (U256, u64)
   (U256 { limb0, limb1, limb2, limb3 }, left0)
 }
 
-inline fn normalise(number: U256, length: Length) -> Divisor {
+inline fn normalise(number: U256, length: LimbCount) -> Divisor {
   require length >= 2
   proved require raised(1, length - 1) <= number.value() < raised(1, length)
   claim result.number == number and result.length == length and result.is_normalised()

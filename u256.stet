@@ -14,7 +14,7 @@ pub data U256 { limb0: u64 = 0, limb1: u64 = 0, limb2: u64 = 0, limb3: u64 = 0 }
 pub spec fn U256.value(self) -> Int { @limb0 + (@limb1 << 64) + (@limb2 << 128) + (@limb3 << 192) }
 
 // How many limbs a number has.
-pub type Length = Int where 1 <= it <= 4
+pub type LimbCount = Int where 1 <= it <= 4
 
 pub inline fn U256.limb(self, at: Int) -> u64 {
   require 0 <= at < 4
@@ -35,7 +35,7 @@ pub inline fn U256.to_i128(self) -> i128 {
 }
 
 // Keeps this many limbs, and clears the rest.
-pub inline fn U256.lowest(self, length: Length) -> U256 {
+pub inline fn U256.lowest(self, length: LimbCount) -> U256 {
   U256 {
     limb0: @limb0,
     limb1: if length > 1 { @limb1 } else { 0 },
@@ -74,7 +74,7 @@ pub inline fn U256.is_below(self, other: U256) -> Bool {
 
 // Returns the product's low limbs, and the one above them. Only the lowest `length` limbs are read,
 // since the compiler doesn't drop a multiplication by zero.
-pub inline fn U256.mul_by_limb(self, factor: u64, length: Length = 4) -> (U256, u64) {
+pub inline fn U256.mul_by_limb(self, factor: u64, length: LimbCount = 4) -> (U256, u64) {
   claim if @value() < raised(1, length) {
     result.0.value() + (result.1 << 256) == @value() * factor
   }

@@ -18,7 +18,7 @@ proof fn limb_shift_is_exact(limb: u64, below: u64, shift: Shift) {
 }
 
 // The two limbs that `first_step` divides are the top of the whole number after its shift.
-proof fn shifted_limbs_lead(number: U256, length: Length, shift: Shift) {
+proof fn shifted_limbs_lead(number: U256, length: LimbCount, shift: Shift) {
   require length >= 2, number.value() < raised(1, length)
 
   spec top = top_bits(number.limb(length - 1), shift)
