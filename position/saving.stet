@@ -1,5 +1,5 @@
 // How a position is printed, and how formats such as JSON save and load it. The laws about that are
-// in proved.stet.
+// in saving_laws.stet.
 part of nanospace
 
 // How a point is written. It's for use in claims.
