@@ -228,7 +228,7 @@ These are only tested too:
 - That a number's or a position's JSON is its text in quotes, and that other kinds of JSON are refused.
 - Which JSON strings are refused for a number.
 - The wording of the failures.
-- That a game can rely on the laws. test/proved_games.sh releases four such games, and slow/every_law.sh one for each public law. slow/publish.sh checks that the published package promises its claims, and releases a game for each law that trusts it. `stet test --scripts` doesn't run those in slow/, so run them from this folder.
+- That a game can rely on the laws. test/proved_games.sh releases five such games, and slow/every_law.sh one for each public law. slow/publish.sh checks that the published package promises its claims, and releases a game for each law that trusts it. `stet test --scripts` doesn't run those in slow/, so run them from this folder.
 - Large saves. test/saved_fleet.sh saves and loads 10,000 ships, in a game that imports the package. It also loads 10,000 that are written in units, and lengths of ten million digits and more.
 - The example under "Numbers from players". test/typed_number.sh runs it, and releases it with `must not panic`.
 - How many digits after a point each unit always allows.

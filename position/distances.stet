@@ -73,7 +73,7 @@ pub fn Position.is_within(self, other: Position, range: i128) -> Bool {
   range >= 0 and @squared_distance(other) <= i256.product(range, range)
 }
 
-// The rules from here on say what a player would notice. None of their claims is in terms of
+// The laws below say what a player would notice. None of their claims is in terms of
 // `exact_squared_distance`, so they'd catch a mistake in that too.
 
 // A ship never wins by being listed first.

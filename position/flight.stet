@@ -30,7 +30,11 @@ spec fn after_step(ship: Position, target: Position, step: Int) -> Position {
   Position { x: ship.x + x, y: ship.y + y, z: ship.z + z }
 }
 
-// Where a ship is after it has taken the same step this many times.
+// Where a ship is after it has taken the same step this many times. A negative step leaves it where
+// it is.
+//
+// This never fails. It still lists a failure because games may already `catch` it or test how it
+// ends, and Stet refuses both on a call that lists none. test/proved_games.sh has such a game.
 pub spec fn after_ticks(ship: Position, target: Position, step: i128, ticks: Int) -> Position
     fails NegativeNumber {
   if ticks <= 0 or step < 0 { return ship }
@@ -93,6 +97,9 @@ fn Position.nudged_toward(self, target: Position) -> Position {
     Position { ..self, z: @z + z.sign() }
   }
 }
+
+// The laws below say what a player would notice. Only the last is in terms of this file's spec
+// functions or `exact_squared_distance`, so the others would catch a mistake in those too.
 
 // A step lands on the target exactly when the target is within that range.
 pub proof fn range_agrees_with_landing(ship: Position, target: Position, step: i128) {

@@ -30,7 +30,8 @@ pub fn is_flyby(start: Position, end: Position, sensor: Position, range: i128) -
   squared_length = start.squared_distance(end)
   if range < 0 or along <= i256.zero or along >= squared_length { return false }
 
-  // The range's square is at most 2^254, so the difference fits.
+  // The range's square is at most 2^254, so the difference fits. It's taken as a sum with the
+  // negated square, since `add_in_range` can't fail, and `sub` would bring an Overflow to handle.
   proof product_is_within(range, range, 1 << 127, 1 << 127)
   excess = start.squared_distance(sensor).add_in_range(i256.product(range, -range))
   prove excess.value() == exact_squared_distance(start, sensor) - range * range

@@ -84,3 +84,21 @@ expect_output out/main '(1 km, 0, 0)' '(1 km, 1, 0)' <<END
 true
 false
 END
+
+# `after_ticks` never fails, but this game would be refused if that stopped listing its failure.
+new_game arrive <<'END'
+import game/nanospace { Position, after_ticks }
+
+pub proof fn arrives(ship: Position, target: Position, step: i128) {
+  require step > 0
+
+  spec ticks = target.squared_distance(ship).value()
+
+  claim (after_ticks(ship, target, step, ticks) catch _ { ship }) == target
+
+  nanospace.every_flight_arrives(ship, target, step, ticks)
+}
+
+fn main() {}
+END
+stet release
