@@ -224,7 +224,7 @@ The compiler also checks that arithmetic, roots, parsing, measuring and comparin
 The proofs are about the source. They rely on the compiler and on the standard library's own claims, and they assume that memory doesn't run out. Your program's first `stet prove` or release checks a few of them again, which takes about ten seconds.
 
 These are only tested too:
-- That answers agree with arithmetic that works one bit at a time and with the simpler code in models/, on generated numbers and on edge cases. These tests are a second opinion on the claims.
+- That answers agree with arithmetic that works one bit at a time and with simpler models of the code, on generated numbers and on edge cases. These tests are a second opinion on the claims.
 - That a number's or a position's JSON is its text in quotes, and that other kinds of JSON are refused.
 - Which JSON strings are refused for a number.
 - The wording of the failures.

@@ -1,5 +1,5 @@
 import random
-import ./models/limb_decimal
+import ./limb_decimal
 import ./samples { all_ones, any_number }
 import ./u256 { of_limbs }
 

@@ -1,6 +1,6 @@
 import big { Nat }
 import random
-import ./models/shifting_division { Limbs }
+import ./shifting_division { Limbs }
 import ./samples { all_ones, any_number, edge_limbs, top_bit }
 import ./u256 { of_limbs, to_limbs }
 

@@ -1,6 +1,6 @@
 import json { Json }
 import random
-import ./models/bit_arithmetic { Bits }
+import ./bit_arithmetic { Bits }
 import ./samples { all_ones, any_number, edge_numbers }
 
 fn I256.bits(self) -> Bits { bit_arithmetic.from_limbs(@limbs()) }

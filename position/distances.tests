@@ -1,7 +1,7 @@
 import random
-import ../models/bit_geometry { bits_of }
-import ../models/product_distances
-import ../sample_positions {
+import ./bit_geometry { bits_of }
+import ./product_distances
+import ./sample_positions {
   any_coordinate, any_landmark, any_position, diagonal, far_station, high_corner, jostled,
   low_corner,
 }

@@ -1,6 +1,6 @@
 import random
-import ../models/bit_geometry
-import ../sample_positions {
+import ./bit_geometry
+import ./sample_positions {
   any_coordinate, any_landmark, any_position, diagonal, far_station, high_corner, jostled,
   low_corner,
 }

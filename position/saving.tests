@@ -1,7 +1,7 @@
 import json
 import random
-import ../models/big_integer_reader
-import ../sample_positions { any_position }
+import ./big_integer_reader
+import ./sample_positions { any_position }
 import ./load_checks { Ship, advice, heron_at, load_failure }
 
 test "a position prints as its coordinates in round brackets" {

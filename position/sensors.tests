@@ -1,6 +1,6 @@
 import random
-import ../models/bit_geometry { bits_of }
-import ../sample_positions {
+import ./bit_geometry { bits_of }
+import ./sample_positions {
   any_landmark, any_position, diagonal, far_station, high_corner, jostled, low_corner,
 }
 

@@ -1,8 +1,8 @@
 import big { Integer }
 import json
 import random
-import ../models/big_integer_reader
-import ../sample_positions { any_coordinate }
+import ./big_integer_reader
+import ./sample_positions { any_coordinate }
 import ./load_checks { Ship, expect_loads, expect_refused, not_a_position, out_of_range, too_far }
 
 // Writes digits / 10^places, by putting in a point.

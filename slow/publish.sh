@@ -5,7 +5,7 @@
 
 # Publishing writes package.proved beside the source, so this publishes a copy.
 mkdir "$scratch/nanospace"
-cp -R *.stet *.tests models position proofs "$scratch/nanospace"
+cp -R *.stet *.tests position proofs "$scratch/nanospace"
 cd "$scratch/nanospace"
 
 log=$scratch/log

@@ -1,6 +1,6 @@
-// Checks `squared_distance` and `nearer`. It squares each whole gap with `i256.product` and always
-// compares in full, where the package splits the gaps and tries an estimate first. It's quick
-// enough for far more cases than bit-by-bit arithmetic is.
+// A model that checks `squared_distance` and `nearer`. It squares each whole gap with
+// `i256.product` and always compares in full, where the package splits the gaps and tries an
+// estimate first. It's quick enough for far more cases than bit-by-bit arithmetic is.
 import ../i256 { I256 }
 import ../nanospace { Nearer, Position }
 

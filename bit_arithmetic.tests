@@ -1,5 +1,5 @@
-// Checks I256's arithmetic and decimal text. It works one bit at a time, where the package works on
-// limbs, and it calls nothing of the package's.
+// A model that checks I256's arithmetic and decimal text. It works one bit at a time, where the
+// package works on limbs, and it calls nothing of the package's.
 
 // This is wide enough for the product of any two 256-bit numbers, so nothing here overflows.
 const width = 512

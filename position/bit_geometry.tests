@@ -1,7 +1,7 @@
-// Checks distances, steps and sensors. It works one bit at a time, and calls nothing of the
-// package's.
+// A model that checks distances, steps and sensors. It works one bit at a time, and calls nothing
+// of the package's.
 import ../nanospace { Position }
-import ./bit_arithmetic { Bits }
+import ../bit_arithmetic { Bits }
 
 pub fn bits_of(n: i128) -> Bits { bit_arithmetic.from_limbs([u64.wrap(n), u64.wrap(n >> 64)]) }
 

@@ -1,6 +1,6 @@
 // Positions for the tests: a few fixed places, and random ones at every scale.
 import random
-import ./nanospace { Position, light_year, max_coordinate }
+import ../nanospace { Position, light_year, max_coordinate }
 
 pub const far_station = Position(1_500_000 * light_year, 2_000_000 * light_year, 0)
 pub const low_corner = Position(-max_coordinate, -max_coordinate, -max_coordinate)

@@ -1,7 +1,8 @@
-// Checks division.stet. It shifts every limb to normalise and corrects each guess in a loop, where
-// the package shifts only the leading limbs and makes its first correction without a branch.
+// A model that checks division.stet. It shifts every limb to normalise and corrects each guess in a
+// loop, where the package shifts only the leading limbs and makes its first correction without a
+// branch.
 import u128 { U128 }
-import ../limbs
+import ./limbs
 
 pub type Limbs = [u64; 4]
 

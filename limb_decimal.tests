@@ -1,6 +1,6 @@
-// Checks decimal_digits.stet. It goes digit by digit in groups of 19, which is the most that a limb
-// can always hold, where the package converts eight digits at once.
-import ../limbs
+// A model that checks decimal_digits.stet. It goes digit by digit in groups of 19, which is the
+// most that a limb can always hold, where the package converts eight digits at once.
+import ./limbs
 import ./shifting_division { Limbs }
 
 const group_size = 19

@@ -1,5 +1,5 @@
-// Checks the reading of a position, in any units. It works out each length as an exact fraction of
-// the standard library's big integers, where the package rounds at each digit.
+// A model that checks the reading of a position, in any units. It works out each length as an exact
+// fraction of the standard library's big integers, where the package rounds at each digit.
 import big { Integer }
 import json
 import ../nanospace { Coordinate, Position }
