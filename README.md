@@ -1,32 +1,84 @@
 # nanospace
-A Stet package that places a game's ships to the nanometre, across galaxies, says exactly which of two is nearer, measures distances, and flies ships past sensors. It's built on a signed 256-bit integer of four 64-bit limbs, which you can also use by itself.
+This is a Stet package for a space game whose world spans galaxies, where floating point can't tell one docking bay from the next. It places ships to the nanometre, says exactly which of two is nearer, measures distances, and flies ships past sensors. It's built on a signed 256-bit integer of four 64-bit limbs, which you can also use by itself.
+
+Its arithmetic and its decisions are proved to be exact, and an answer that doesn't fit is reported as a failure. The sections after the first example say just what's proved and what's only tested.
 
 ## Getting started
-Add it to your program with `stet add PATH/TO/THIS/FOLDER game/nanospace`.
+Make a project, and add the package to it.
+
+    stet new game tool empty
+    cd game
+    stet add PATH/TO/THIS/FOLDER game/nanospace
+
+Put this in src/main.stet. It asks which of two ships in another galaxy is nearer to Earth, when one is a nanometre to the side of the other.
 
 ```stet
 import game/nanospace { Position, light_year }
-import game/nanospace/i256 { I256 }
 
 fn main() {
   earth = nanospace.origin
   heron = Position(2_500_000 * light_year, 0, 0)
-  petrel = heron.moved_by(0, 1, 0)  // This is one nanometre to the side.
-  Console.print("{earth.nearer(heron, petrel)}")  // first
-  Console.print("{earth.squared_distance(petrel).sub(earth.squared_distance(heron))}")  // 1
+  petrel = heron.moved_by(0, 1, 0)
 
-  answer = I256.parse("-1000000000000000000000000000000000000000001").div_rem(I256(1000))
-  Console.print("{answer.remainder}")  // -1
-
-  _ = i256.max_value.add(i256.one) catch e { Console.print("{e}") }  // the number is out of range
+  Console.print("The nearer ship is the {earth.nearer(heron, petrel)}.")
+  lead = earth.squared_distance(petrel).sub(earth.squared_distance(heron))
+  Console.print("Their squared distances differ by {lead} square nanometre.")
 }
 ```
 
-Only multiply by `light_year` like that if you know that the number is small enough. For any other, see [Numbers from players](#numbers-from-players).
+Then `stet run` prints this.
 
-demo/main.stet is a longer example.
+```text
+The nearer ship is the first.
+Their squared distances differ by 1 square nanometre.
+```
+
+There's a longer example in demo/main.stet, which you can run from the package's folder.
 
     stet build demo/main.stet -o tmp/demo && tmp/demo
+
+## What's proved
+Everything in this section is proved for every input. The later sections describe each call.
+
+### Distances, flight and sensors
+- A position is made or moved exactly as asked, and is refused just when it would be out of range. The range is at least four trillion light years either side of `origin`, which is at zero.
+- `squared_distance` is exact. `nearer` names the nearer ship, and says `:tie` just when the distances are equal. The order in which the ships are listed never decides it, and a ship that's a nanometre nearer along one axis, and no farther along the others, always wins.
+- `distance` is the true distance rounded up, and `is_within` is exact. A target is within a range exactly when its distance is at most that range, and exactly when a step of that length lands on it.
+- `moved_toward` gives the position that's described under [Flying](#flying), and fails exactly when the step is negative. A ship never moves farther than its step, and never passes its target along any axis. Until it's there, any step above zero brings it strictly nearer by the true distance, and repeating that step gets it there.
+- `passes_within` is true exactly when some point of the leg is within range, even one between whole nanometres. It gives the same answer whichever way the leg is flown.
+
+### Reading and saving positions
+- `"{p}"` is a position's three coordinates, in the form `(1, -2, 0)`. Every position reads back from its text, and from its JSON, as the same position.
+- `Position.parse` returns exactly the position that its text spells, in any units and with any number of digits. Nothing is wrapped, clamped or rounded.
+- `Position.parse` fails in just three cases, and the first that applies decides the failure. Text of the wrong form is `NotAPosition`. A coordinate that's out of range, even by less than a nanometre, is `Overflow`. A coordinate between two nanometres is `NotAPosition`.
+- A JSON string gives the same position as `Position.parse` would, and is refused just when that would fail. No JSON gives a position outside the universe.
+- Text with no units is read in nanometres. Texts that spell the same lengths give the same position, whichever units they use, or are both refused.
+
+### Integers
+- `add`, `sub`, `mul`, `neg`, `abs` and conversion to and from i128 give the exact answer if it fits, and fail if it doesn't. `product` and `mul_wide` are always exact.
+- `==` and `<` compare I256s by their values, and `limbs` and `from_limbs` are in two's complement.
+- `div_rem`, `div` and `rem` give the exact quotient, rounded toward zero, and its remainder. Quotient times divisor plus remainder gives back the dividend, and the remainder is smaller in magnitude than the divisor.
+- A division fails with `DivisionByZero` exactly when the divisor is zero. `div` and `div_rem` fail with `Overflow` exactly when the quotient doesn't fit.
+- `sqrt` gives the largest whole number whose square isn't more than its input, and fails exactly when that's negative.
+- `I256.parse` returns the number that its text spells. It fails with `NotANumber` exactly when the text isn't an optional sign and digits, and with `Overflow` exactly when the text spells a number that doesn't fit.
+- `"{n}"` is a number's decimal digits with no leading zeros, after a minus sign if it's negative. It reads back as the same number, and so does its JSON.
+
+### Panics and memory
+None of the calls in the tables below panics, and nor does writing a number or a position. Division, roots, measuring, range checks, steps, printing and parsing always finish. A build still keeps a few checks at run time, which no input can trip. `stet add` counts those, but your program can call the package and still say `must not panic` and `must terminate`. Your game's own arithmetic isn't covered, as [Numbers from players](#numbers-from-players) explains.
+
+The compiler also checks that arithmetic, roots, parsing, measuring and comparing distances, range checks and steps allocate nothing. It doesn't check that for JavaScript, and to have it checked in your own build, put `claim never allocates` on your function. Printing a number or a position does allocate its text.
+
+The proofs are about the source. They rely on the compiler and on the standard library's own claims, and they assume that memory doesn't run out.
+
+## What's only tested
+- The proofs about JSON are for a single number or position, so saving and loading a whole ship or fleet is only tested. The tests go up to 10,000 ships, and to lengths of ten million digits and more.
+- The proofs about units take `metre`, `kilometre` and `light_year` as given. Tests check that those are the right lengths, and how many digits after a point each unit always allows.
+- Tests check that a number's or a position's JSON is its text in quotes, that other kinds of JSON are refused, and which JSON strings are refused for a number.
+- The wording of the failures is only tested.
+- Speed is only tested, and so are the answers of optimized builds. The tests check every benchmark's totals, but only the times of bench/main.stet and bench/flight.stet.
+- It's only tested that a game which relies on a law can be released, whether or not it trusts the published package.
+
+As a second opinion on the proofs, tests also compare the answers with arithmetic that works one bit at a time, and with other simple models, on generated numbers and on edge cases.
 
 ## Positions
 Coordinates are i128s, in nanometres, and `metre`, `kilometre` and `light_year` are constants. Each coordinate can go as far as `max_coordinate`, about 4.5 trillion light years, either side of `origin`.
@@ -44,29 +96,6 @@ Coordinates are i128s, in nanometres, and `metre`, `kilometre` and `light_year` 
 | `p.passes_within(end, sensor, range)` | Whether any point of the straight leg from p to `end` is within `range` of the sensor, with no rounding | |
 
 Distances, ranges and steps are i128s in nanometres too. A range includes its boundary, and nothing is within a negative one.
-
-## Numbers from players
-Lengths are plain i128s, so your game's own sums and products of them stop it beyond about 18 trillion light years, with an overflow that can't be caught. `Position(n * light_year, 0, 0)` fails with `Overflow` if n is 5 trillion, but stops the game if it's 20 trillion.
-
-If a number comes from a player, do that arithmetic on I256s, which fail instead. This is safe whatever is typed.
-
-```stet
-import game/nanospace { Position, light_year }
-import game/nanospace/i256 { I256 }
-
-fn along_x(light_years: I256) -> Position {
-  Position(light_years.mul(I256(light_year)).to_i128(), 0, 0)
-}
-
-fn main() {
-  for typed in Env.args() {
-    answer = "{along_x(I256.parse("{typed}"))}" catch e { "{e}" }
-    Console.print(answer)
-  }
-}
-```
-
-Given `1`, it prints `(9460730472580800000000000, 0, 0)`. Given `5000000000000` or `20000000000000`, it prints `the number is out of range`, and carries on. If you already have the number as an integer, pass `I256(n)`.
 
 ## Flying
 This ship flies to a station in another galaxy. A sensor with a range of a kilometre sees it go by, though it's never near the sensor at the end of a tick.
@@ -141,8 +170,42 @@ fn main() {
 - A sign applies to the whole coordinate, so `-0.5 km` is 500 m below zero.
 - Nothing is rounded. A length that falls between two nanometres, such as `0.0000000015 m`, fails with `NotAPosition`, or with `Overflow` if the position is also beyond the universe. Up to 9 digits after the point always give whole nanometres in `m`, 12 in `km` and 11 in `ly`, and more are read if they do too.
 
+## Numbers from players
+Lengths are plain i128s, so your game's own sums and products of them stop it beyond about 18 trillion light years, with an overflow that can't be caught. `Position(n * light_year, 0, 0)` fails with `Overflow` if n is 5 trillion, but stops the game if it's 20 trillion.
+
+So only multiply by `light_year` directly if you know that the number is small enough. If it comes from a player, do that arithmetic on I256s, which fail instead. This is safe whatever is typed.
+
+```stet
+import game/nanospace { Position, light_year }
+import game/nanospace/i256 { I256 }
+
+fn along_x(light_years: I256) -> Position {
+  Position(light_years.mul(I256(light_year)).to_i128(), 0, 0)
+}
+
+fn main() {
+  for typed in Env.args() {
+    answer = "{along_x(I256.parse("{typed}"))}" catch e { "{e}" }
+    Console.print(answer)
+  }
+}
+```
+
+Given `1`, it prints `(9460730472580800000000000, 0, 0)`. Given `5000000000000` or `20000000000000`, it prints `the number is out of range`, and carries on. If you already have the number as an integer, pass `I256(n)`.
+
 ## Integers
 An I256 runs from -2^255 to 2^255 - 1, in two's complement. Compare them with `==` and `<`, and print one with `"{n}"`. Its text may have a plus sign, leading zeros or `-0`, but no spaces or separators. In JSON it's that text in quotes, even if it's small. The i256 module has the constants `zero`, `one`, `min_value` and `max_value`, and the four failures below. Nothing wraps around, and a failure passes up to your caller unless you catch it.
+
+```stet
+import game/nanospace/i256 { I256 }
+
+fn main() {
+  answer = I256.parse("-1000000000000000000000000000000000000000001").div_rem(I256(1000))
+  Console.print("{answer.remainder}")  // -1
+
+  _ = i256.max_value.add(i256.one) catch e { Console.print("{e}") }  // the number is out of range
+}
+```
 
 | Call | What it returns | It fails with |
 |-|-|-|
@@ -159,29 +222,8 @@ An I256 runs from -2^255 to 2^255 - 1, in two's complement. Compare them with `=
 | `a.rem(b)` | Just the remainder | `DivisionByZero` |
 | `a.sqrt()` | The square root, rounded down, as an I256 | `NegativeNumber` |
 
-## Speed
-bench/game.stet times a made-up fleet of 10,032 ships, at 304 stations in eight galaxies. On one core of a 2.3 GHz Xeon it takes about 3.6 s, and 1.2 MB. A position is 48 bytes, and the times include picking the ships.
-
-| Work | Time |
-|-|-|
-| 100 million decisions among ships picked at random | 1.3 s |
-| 50 million in scans of the whole fleet | 0.46 s |
-| 50 million in scans of one distant station | 0.45 s |
-| 20 million squared distances, divided and added up | 1.1 s |
-| 2 million squared distances, written in decimal and read back | 0.34 s |
-
-`nearer` first estimates the difference between the two squared distances, and only trusts the estimate if it's larger than its greatest possible error (position/estimate.stet). Otherwise it works both out in full, which takes 15 to 25 ns. That happens for near ties, and when the point is within some tens of thousands of light years of both ships. From another galaxy, it also happens for ships that are less than about a hundred light years apart. But if the two ships are in one cell of a grid whose side is 18 million km, the estimate is finer, and decides from more than a few hundred light years away. A station is usually in one cell, though one with a coordinate of 0 is on a boundary.
-
-bench/main.stet times ten million comparisons and a million divisions, which take about 0.15 s, and bench/unusual.stet times ties, close ships and small numbers.
-
-bench/flight.stet times a million calls each of `sqrt`, `distance`, `is_within`, `moved_toward` and `passes_within` among eight galaxies, which take about 1.5 s in all, and then does the same on the edges of the universe. `is_within` takes no root, so it's about eight times as fast as comparing a `distance`.
-
-These times are for native builds. Built as JavaScript, the package gives the same answers, but bench/main.stet takes about 28 s.
-
-    stet build bench/game.stet -o tmp/game && tmp/game
-
 ## Relying on the laws
-The public laws are the `pub proof fn`s in nanospace.stet and i256.stet. Your game can cite any of them in its own proofs.
+The public laws are the `pub proof fn`s of the nanospace and i256 modules. They're in i256.stet, and in the parts of nanospace in position/. Your game can cite any of them in its own proofs.
 
 ```stet
 import game/nanospace { Position, kilometre }
@@ -194,42 +236,41 @@ fn tick(ship: Position, target: Position) -> Position {
 }
 ```
 
-Your first release proves again the claims that yours rest on, which can take half a minute. If you trust the published package, it assumes them instead. No law is left out of that promise, even those about text and JSON.
+Your game's first `stet prove` or release proves again the claims that it rests on, which can take half a minute. If you trust the published package, it assumes them instead. No law is left out of that promise, even those about text and JSON.
 
-## What's proved, and what's only tested
-These are proved for every input:
-- `add`, `sub`, `mul`, `neg`, `abs` and conversion to and from i128 give the exact answer if it fits, and fail if it doesn't. `product` and `mul_wide` are always exact.
-- `==` and `<` compare I256s by their values, and `limbs` and `from_limbs` are in two's complement.
-- `div_rem`, `div` and `rem` give the exact quotient, rounded toward zero, and its remainder. Quotient times divisor plus remainder gives back the dividend, and the remainder is smaller in magnitude than the divisor.
-- A division fails with `DivisionByZero` exactly when the divisor is zero. `div` and `div_rem` fail with `Overflow` exactly when the quotient doesn't fit.
-- `sqrt` gives the largest whole number whose square isn't more than its input, and fails exactly when that's negative.
-- `I256.parse` returns the number that its text spells. It fails with `NotANumber` exactly when the text isn't an optional sign and digits, and with `Overflow` exactly when the text spells a number that doesn't fit.
-- `"{n}"` is a number's decimal digits with no leading zeros, after a minus sign if it's negative. It reads back as the same number, and so does its JSON.
-- A position is made or moved exactly as asked, and is refused just when it would be out of range. The range is at least four trillion light years either side of `origin`, which is at zero.
-- `"{p}"` is a position's three coordinates in the form above. Every position reads back from its text, and from its JSON, as the same position.
-- `Position.parse` returns exactly the position that its text spells, in any units and with any number of digits. Nothing is wrapped, clamped or rounded.
-- `Position.parse` fails in just three cases, and the first that applies decides the failure. Text of the wrong form is `NotAPosition`. A coordinate that's out of range, even by less than a nanometre, is `Overflow`. A coordinate between two nanometres is `NotAPosition`.
-- A JSON string gives the same position as `Position.parse` would, and is refused just when that would fail. No JSON gives a position outside the universe.
-- Text with no units is read in nanometres, as it always was. Texts that spell the same lengths give the same position, whichever units they use, or are both refused.
-- `squared_distance` is exact. `nearer` names the nearer ship, and says `:tie` just when the distances are equal, whether or not the estimate decided. The order in which the ships are listed never decides it, and a ship that's a nanometre nearer along one axis, and no farther along the others, always wins.
-- `distance` is the true distance rounded up, and `is_within` is exact. A target is within a range exactly when its distance is at most that range, and exactly when a step of that length lands on it.
-- `moved_toward` gives the position that's described above, and fails exactly when the step is negative. A ship never moves farther than its step, and never passes its target along any axis. Until it's there, any step above zero brings it strictly nearer by the true distance, and repeating that step gets it there.
-- `passes_within` is true exactly when some point of the leg is within range, even one between whole nanometres. It gives the same answer whichever way the leg is flown.
-- None of the calls in the tables above panics, and nor does writing a number or a position. Division, roots, measuring, range checks, steps, printing and parsing always finish. A build still keeps a few checks at run time, which no input can trip. `stet add` counts those, but your program can call the package and still say `must not panic` and `must terminate`, as test/no_panics.sh does.
+## Speed
+These times are for native builds, on one core of a 2.3 GHz Xeon. bench/game.stet times a made-up fleet of 10,032 ships, at 304 stations in eight galaxies. It takes about 3.6 s, and 1.2 MB. A position is 48 bytes, and the times include picking the ships.
 
-Those rules share two gaps. The ones about JSON are proved for a single number or position, so saving and loading a whole ship or fleet is only tested. The ones about units take `metre`, `kilometre` and `light_year` as given, so it's only tested that those are the right lengths.
+    stet build bench/game.stet -o tmp/game && tmp/game
 
-The compiler also checks that arithmetic, roots, parsing, measuring and comparing distances, range checks and steps allocate nothing. It doesn't check that for JavaScript, and to have it checked in your own build, put `claim never allocates` on your function. Printing a number or a position does allocate its text.
+| Work | Time |
+|-|-|
+| 100 million decisions among ships picked at random | 1.3 s |
+| 50 million in scans of the whole fleet | 0.46 s |
+| 50 million in scans of one distant station | 0.45 s |
+| 20 million squared distances, divided and added up | 1.1 s |
+| 2 million squared distances, written in decimal and read back | 0.34 s |
 
-The proofs are about the source. They rely on the compiler and on the standard library's own claims, and they assume that memory doesn't run out. Your program's first `stet prove` or release checks a few of them again, which takes about ten seconds.
+bench/main.stet times ten million comparisons and a million divisions, which take about 0.15 s, and bench/unusual.stet times ties, close ships and small numbers.
 
-These are only tested too:
-- That answers agree with arithmetic that works one bit at a time and with simpler models of the code, on generated numbers and on edge cases. These tests are a second opinion on the claims.
-- That a number's or a position's JSON is its text in quotes, and that other kinds of JSON are refused.
-- Which JSON strings are refused for a number.
-- The wording of the failures.
-- That a game can rely on the laws. test/proved_games.sh releases five such games, and slow/every_law.sh one for each public law. slow/publish.sh checks that the published package promises its claims, and releases a game for each law that trusts it. `stet test --scripts` doesn't run those in slow/, so run them from this folder.
-- Large saves. test/saved_fleet.sh saves and loads 10,000 ships, in a game that imports the package. It also loads 10,000 that are written in units, and lengths of ten million digits and more.
-- The example under "Numbers from players". test/typed_number.sh runs it, and releases it with `must not panic`.
-- How many digits after a point each unit always allows.
-- Speed, and optimized builds. test/bench_main.sh checks bench/main.stet's totals, and that it finishes in five seconds. test/bench_flight.sh checks bench/flight.stet's totals, and that its two halves take no more than ten seconds of processor time. test/bench_game.sh and test/bench_unusual.sh check the other benchmarks' totals, but not their times. test/edges.sh compares an optimized build's arithmetic, overflows and divisions by zero with the standard library's big integers.
+bench/flight.stet times a million calls each of `sqrt`, `distance`, `is_within`, `moved_toward` and `passes_within` among eight galaxies, which take about 1.5 s in all, and then does the same on the edges of the universe. `is_within` takes no root, so it's about eight times as fast as comparing a `distance`.
+
+Built as JavaScript, the package gives the same answers, but bench/main.stet takes about 28 s.
+
+### When `nearer` is slower
+A decision takes 15 to 25 ns in these cases:
+- The ships are nearly tied.
+- The point is within some tens of thousands of light years of both ships.
+- The point is in another galaxy, and the ships are less than about a hundred light years apart.
+
+The last two don't apply if the ships are in one cell of a grid whose side is 18 million km, and the point is more than a few hundred light years away. A station is usually in one cell, though one with a coordinate of 0 is on a boundary.
+
+## Working on the package
+Run these from the package's folder. The first two check the proofs and the tests. The last two take a few minutes, and release a game for each public law, first from the source and then from a published copy.
+
+    stet prove --thorough
+    stet test --thorough --scripts
+    slow/every_law.sh
+    slow/publish.sh
+
+AGENTS.md says where each thing is, and NOTES.md has the rules that must always hold.

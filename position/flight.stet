@@ -98,8 +98,8 @@ fn Position.nudged_toward(self, target: Position) -> Position {
   }
 }
 
-// The laws below say what a player would notice. Only the last is in terms of this file's spec
-// functions or `exact_squared_distance`, so the others would catch a mistake in those too.
+// The laws below say what a player would notice. Only `every_flight_arrives` is in terms of the
+// spec functions above or `exact_squared_distance`, so the others would catch a mistake in those.
 
 // A step lands on the target exactly when the target is within that range.
 pub proof fn range_agrees_with_landing(ship: Position, target: Position, step: i128) {

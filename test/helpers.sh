@@ -52,3 +52,8 @@ public_calls() {
 public_laws() {
   public_source | sed -nE 's/^pub proof fn ([a-z0-9_]+).*/\1/p'
 }
+
+# Prints the first code block in the given language under one of README.md's headings.
+readme_block() {
+  sed -n "/^## $1\$/,\$p" "$package/README.md" | sed '1,/^```'"$2"'$/d' | sed '/^```$/,$d'
+}

@@ -6,7 +6,7 @@
 new_game typed_number <<END
 must not panic
 
-$(sed -n '/^## Numbers from players$/,/^```$/p' README.md | sed '1,/^```stet$/d; $d')
+$(readme_block 'Numbers from players' stet)
 END
 grep -q 'fn main' src/main.stet || { echo "README.md doesn't show a safe way"; exit 1; }
 
